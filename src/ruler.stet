@@ -1,0 +1,63 @@
+// Reads hole positions, and measures them from the first hole.
+//
+// Positions stay exact until the first has been subtracted. As floats they would round differently
+// at each place on the ruler, and its zero could then tip a close decision.
+
+const decimal_places = 20  // This is enough for a float that another program printed in full.
+const units_per_mm = 1e20
+const max_units: i128 = 100_000_000_000_000_000_000_000_000_000_000  // 10^12 mm
+
+// A reading on the ruler, in units of 10^-20 mm.
+pub type Position = i128 where -max_units <= it <= max_units
+
+pub data BadPosition { line_number: Int, word: Text }
+
+// Reads millimeters in plain decimal notation, such as "12", "-0.35" or ".5".
+pub fn parse_position(word: Str) -> Position? {
+  unsigned = word.strip_prefix("-") else word.trim_prefix("+")
+  (whole, after_point) = unsigned.cut('.')
+  fraction = after_point else ""
+  digits = "{whole}{fraction}"
+  if digits.is_empty() or not digits.bytes.all(byte => byte.is_digit()) { return none }
+  if fraction.size > decimal_places { return none }
+
+  units = i128.parse(digits + "0".repeat(decimal_places - fraction.size)) catch _ { return none }
+  Position.of(if word.starts_with("-") { -units } else { units })
+}
+
+// Positions are separated by white space, and `#` starts a comment. A comma is no separator, since
+// "1,6" would then be read as two holes.
+pub fn parse_positions(text: Str) -> List<Position> {
+  var positions = List<Position>()
+  for index, line in text.trim_prefix("\u{feff}").lines() {
+    (content, _) = line.cut('#')
+    for word in content.words() {
+      position = parse_position(word) else fail BadPosition { line_number: index + 1, word }
+      positions.push(position)
+    }
+  }
+
+  positions
+}
+
+pub fn millimeters(units: i128) -> F64 { F64(units) / units_per_mm }
+
+// Returns each hole's distance from the lowest one, in millimeters and in rising order.
+pub fn offsets(positions: [Position]) -> List<F64> {
+  claim result.size == positions.size
+
+  lowest = positions.min() else return []
+  positions.map(position => millimeters(position - lowest)).sorted()
+}
+
+// Whether `shifted` holds the same holes as `positions`, read from another zero.
+pub spec fn is_shifted(positions: [Position], shifted: [Position], shift: i128) -> Bool {
+  shifted.size == positions.size
+    and every i in 0..positions.size { shifted[i] == positions[i] + shift }
+}
+
+pub proof fn offsets_ignore_the_zero(positions: [Position], shifted: [Position], shift: i128) {
+  require is_shifted(positions, shifted, shift)
+
+  claim identical(offsets(positions), offsets(shifted))
+}

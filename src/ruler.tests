@@ -1,0 +1,40 @@
+fn read_offsets(text: Str) -> List<F64> { offsets(parse_positions(text)) }
+
+test "a position is read exactly" {
+  expect parse_position("1.6") == 160_000_000_000_000_000_000
+  expect parse_position("-.5") == -50_000_000_000_000_000_000
+  expect parse_position("+002.") == 200_000_000_000_000_000_000
+  expect parse_position("0.00000000000000000001") == 1
+  expect parse_position("-1000000000000") == -max_units
+}
+
+test "anything but a plain decimal is refused" {
+  word = each("", "-", ".", "--1", "-+1", "1.-2", "1.2.3", "1,6", "1e3", "nan", "1_0", "2mm")
+  expect parse_position(word) is none
+}
+
+test "a position that can't be held exactly is refused" {
+  word = each("0.000000000000000000001", "1000000000000.1", "99999999999999999999")
+  expect parse_position(word) is none
+}
+
+test "comments, blank lines and a byte-order mark are skipped" {
+  expect read_offsets("\u{feff}# top edge\r\n1 2\t4\r\n\r\n8 # torn, 9\n") == [0.0, 1.0, 3.0, 7.0]
+  expect read_offsets("# nothing\n").is_empty()
+}
+
+test "a bad position is reported with its line" {
+  expect parse_positions("1\n\n2 x3 4\n") fails BadPosition { line_number: 3, word: "x3" }
+}
+
+test "offsets start at the lowest hole, whatever the order" {
+  expect read_offsets("3 -1 1") == [0.0, 2.0, 4.0]
+}
+
+test "a distant zero costs no precision" {
+  expect read_offsets("999999999990.1 999999999991.7") == read_offsets("0 1.6")
+}
+
+test "no text makes the reader panic" (text: Text) {
+  _ = read_offsets(text) catch BadPosition(_) { [] }
+}
