@@ -1,0 +1,107 @@
+// Tries pitches across the whole range, and scores each by how tightly the holes cluster.
+import math
+import ./circle { Hole }
+
+// From one pitch of the scan to the next, the last hole slips at most 1/32 of a turn against the
+// first. A good fit stays good for about half a turn, so the scan can't step over one.
+pub const steps_per_turn = 32
+
+// The scan is held in memory, and its length grows with the number of pitches along the edge.
+pub const max_turns = 100_000
+
+// In millimeters. The bounds, a nanometer and a kilometer, keep every square and ratio finite.
+pub type Length = F64 where 0.000001 <= it <= 1_000_000.0
+
+pub data PitchRange { low: Length, high: Length } where low <= high
+
+pub data Candidate {
+  pitch: Length,
+  squares: F64,  // the sum of the squared residuals
+}
+
+pub fn PitchRange.has(self, pitch: F64) -> Bool { @low <= pitch <= @high }
+
+// A best fit may lie past the range, and then the range's end is the best that's allowed.
+fn PitchRange.nearest(self, pitch: F64) -> Length {
+  if pitch >= @high { @high } else if pitch > @low { pitch } else { @low }
+}
+
+pub fn span(offsets: [F64]) -> F64 { offsets[offsets.size - 1] - offsets[0] }
+
+pub fn is_searchable(offsets: [F64], range: PitchRange) -> Bool {
+  not offsets.is_empty() and span(offsets) / range.low <= F64(max_turns)
+}
+
+// Returns every pitch of the scan, and then the bottom of each dip in their scores.
+pub fn candidates(offsets: [F64], range: PitchRange) -> List<Candidate> {
+  require is_searchable(offsets, range)
+
+  claim every candidate in result { range.has(candidate.pitch) }
+
+  scan = scan_pitches(span(offsets), range).map(pitch => score(offsets, pitch))
+  var bottoms = List<Candidate>()
+  for i, candidate in scan {
+    if is_dip(scan, i) { bottoms.push(refine(offsets, range, candidate)) }
+  }
+
+  scan + bottoms
+}
+
+// The steps are even in turns per millimeter, and both ends of the range are included.
+fn scan_pitches(span: F64, range: PitchRange) -> List<Length> {
+  claim every pitch in result { range.has(pitch) }
+
+  width = 1.0 / range.low - 1.0 / range.high
+  steps = (span * width * F64(steps_per_turn)).ceil().to_int() else panic("the edge is searchable")
+  var pitches: List<Length> = [range.high]
+  for step in 1..steps {
+    pitches.push(range.nearest(1.0 / (1.0 / range.high + width * F64(step) / F64(steps))))
+  }
+
+  pitches.push(range.low)
+  pitches
+}
+
+fn score(offsets: [F64], pitch: Length) -> Candidate {
+  claim identical(result.pitch, pitch)
+
+  Candidate { pitch, squares: circle.sum_of_squares(circle.wrap(offsets, pitch)) }
+}
+
+fn is_dip(scan: [Candidate], at: Int) -> Bool {
+  (at == 0 or scan[at].squares <= scan[at - 1].squares)
+    and (at == scan.size - 1 or scan[at].squares <= scan[at + 1].squares)
+}
+
+// Numbers the holes, fits a pitch to those numbers, and repeats for as long as that helps.
+fn refine(offsets: [F64], range: PitchRange, start: Candidate) -> Candidate {
+  claim if range.has(start.pitch) { range.has(result.pitch) }
+
+  var best = start
+  loop {
+    holes = circle.wrap(offsets, best.pitch)
+    correction = residual_slope(holes) else return best
+    next = score(offsets, range.nearest(best.pitch + correction))
+    if next.squares < best.squares { best = next } else { return best }
+  }
+}
+
+// Returns the least-squares growth in the residuals from one place to the next, or none if the
+// holes all share a place. It goes by place and not by order, so a missing hole can't stretch it.
+fn residual_slope(holes: [Hole]) -> F64? {
+  spread = place_spread(holes)
+  if spread == 0.0 { return none }
+
+  mean = mean_place(holes)
+  math.sum_of(holes, hole => (F64(hole.place) - mean) * hole.residual) / spread
+}
+
+// Returns the sum of the places' squared distances from their mean.
+pub fn place_spread(holes: [Hole]) -> F64 {
+  mean = mean_place(holes)
+  math.sum_of(holes, hole => (F64(hole.place) - mean).powi(2))
+}
+
+fn mean_place(holes: [Hole]) -> F64 {
+  math.sum_of(holes, hole => F64(hole.place)) / F64(holes.size)
+}
