@@ -1,0 +1,87 @@
+// The whole estimate, from positions on the ruler to a pitch or a tie.
+import ./circle { Hole }
+import ./ruler { Position }
+import ./search { Candidate, Length, PitchRange }
+import ./verdict { Edge }
+
+const gauge_length = 20.0  // A gauge counts the holes in two centimeters.
+
+pub data Fit {
+  pitch: Length,
+  holes: List<Hole>,  // in order along the edge
+  chi_square: F64,
+  is_within_noise: Bool,
+}
+
+pub table Problem | message: LogLine {
+  too_few_holes   | "it takes at least two positions to show a spacing"
+  one_hole        | "the positions are too close together to be separate holes at these pitches"
+  too_long        | "the edge is over 100,000 times the smallest pitch, which is too much to search"
+}
+
+pub type Estimate =
+  | chosen(Fit)
+  | tied(List<Fit>)  // widest pitch first
+  | unusable(Problem)
+
+pub fn Fit.gauge(self) -> F64 { gauge_length / @pitch }
+
+pub fn Fit.rms_residual(self) -> F64 { (circle.sum_of_squares(@holes) / F64(@holes.size)).sqrt() }
+
+// Returns the standard error of the pitch, which is that of a least-squares slope.
+pub fn Fit.pitch_error(self, uncertainty: Length) -> F64 {
+  uncertainty / search.place_spread(@holes).sqrt()
+}
+
+pub fn Fit.gauge_error(self, uncertainty: Length) -> F64 {
+  @gauge() * @pitch_error(uncertainty) / @pitch
+}
+
+pub fn estimate(positions: [Position], uncertainty: Length, range: PitchRange) -> Estimate {
+  claim if result is :chosen(fit) { range.has(fit.pitch) }
+  claim if result is :tied(fits) {
+    fits.size >= 2 and every fit in fits { range.has(fit.pitch) }
+  }
+
+  offsets = ruler.offsets(positions)
+  if offsets.size < 2 { return :unusable(:too_few_holes) }
+  if not search.is_searchable(offsets, range) { return :unusable(:too_long) }
+
+  edge = Edge { hole_count: offsets.size, span: search.span(offsets), uncertainty }
+  match verdict.decide(edge, search.candidates(offsets, range)) {
+    :chosen(best) => {
+      fit = describe(offsets, edge, best)
+      if fit.holes.all(hole => hole.place == 0) { :unusable(:one_hole) } else { :chosen(fit) }
+    }
+    :tied(best, rivals) => {
+      widest_first = (rivals + [best]).sorted_by(candidate => -candidate.pitch)
+      :tied(widest_first.map(candidate => describe(offsets, edge, candidate)))
+    }
+  }
+}
+
+fn describe(offsets: [F64], edge: Edge, candidate: Candidate) -> Fit {
+  Fit {
+    pitch: candidate.pitch,
+    holes: circle.wrap(offsets, candidate.pitch),
+    chi_square: edge.chi_square(candidate),
+    is_within_noise: edge.fits(candidate),
+  }
+}
+
+// Moving the ruler's zero changes nothing in the estimate, down to the last bit.
+pub proof fn estimate_ignores_the_zero(
+  positions: [Position],
+  shifted: [Position],
+  shift: i128,
+  uncertainty: Length,
+  range: PitchRange,
+) {
+  require ruler.is_shifted(positions, shifted, shift)
+
+  claim if estimate(positions, uncertainty, range) returns before {
+    if estimate(shifted, uncertainty, range) returns after { identical(before, after) }
+  }
+
+  ruler.offsets_ignore_the_zero(positions, shifted, shift)
+}

@@ -1,0 +1,60 @@
+const usual = PitchRange { low: 1.2, high: 2.2 }
+
+fn estimate_text(text: Str, uncertainty: Length, range: PitchRange) -> Estimate {
+  estimate(ruler.parse_positions(text), uncertainty, range)
+}
+
+// Returns the pitches that the user would see, to the micrometer.
+fn Estimate.pitches(self) -> List<F64> {
+  match self {
+    :chosen(fit) => [fit.pitch.round_to(3)]
+    :tied(fits) => fits.map(fit => fit.pitch.round_to(3))
+    :unusable(_) => []
+  }
+}
+
+test "a damaged edge gives its pitch, gauge and residuals" {
+  :chosen(fit) = estimate_text("10 11.63 14.78 16.42", 0.03, usual) else panic("no pitch")
+  expect fit.pitch.is_near(1.599, 1e-9) and fit.gauge().is_near(12.5078, 1e-4)
+  expect fit.holes.map(hole => hole.place) == [0, 1, 3, 4]
+  expect fit.holes.map(hole => hole.residual.round_to(4)) == [-0.0095, 0.0215, -0.0265, 0.0145]
+  expect fit.rms_residual().is_near(0.01914, 1e-5) and fit.chi_square.is_near(1.6278, 1e-4)
+  expect fit.pitch_error(0.03).is_near(0.009487, 1e-6)
+  expect fit.gauge_error(0.03).is_near(0.07421, 1e-5)
+  expect fit.is_within_noise
+}
+
+test "a pitch ties with its half and its third, even at the ends of the range" {
+  row = "0 1.8 3.6 5.4 9"
+  expect estimate_text(row, 0.02, PitchRange { low: 0.9, high: 1.8 }).pitches() == [1.8, 0.9]
+  expect estimate_text(row, 0.02, PitchRange { low: 0.5, high: 2.0 }).pitches() == [1.8, 0.9, 0.6]
+  expect estimate_text(row, 0.02, PitchRange { low: 1.0, high: 2.0 }).pitches() == [1.8]
+}
+
+test "losing every other hole gives a tie, and one hole between them settles it" {
+  range = PitchRange { low: 1.2, high: 3.5 }
+  expect estimate_text("0 3.2 6.4 9.6", 0.02, range).pitches() == [3.2, 1.6]
+  expect estimate_text("0 3.2 4.8 6.4 9.6", 0.02, range).pitches() == [1.6]
+}
+
+test "a long tear ties the counts of holes across it, unless the measurements are fine enough" {
+  row = "0 1.6 32 33.6"
+  expect estimate_text(row, 0.03, usual).pitches() == [1.684, 1.6, 1.524]
+  expect estimate_text(row, 0.01, usual).pitches() == [1.6]
+}
+
+test "two holes are enough, if only one count fits between them" {
+  expect estimate_text("0 1.6", 0.02, usual).pitches() == [1.6]
+  expect estimate_text("0 6", 0.02, usual).pitches() == [2.0, 1.5, 1.2]
+}
+
+test "a stray hole makes a poor fit" {
+  :chosen(fit) = estimate_text("0 1.6 3.2 5.2 6.4 8 9.6", 0.02, usual) else panic("no pitch")
+  expect fit.pitch.is_near(1.6, 1e-9) and not fit.is_within_noise
+}
+
+test "positions that show no spacing are refused" {
+  expect estimate_text(each("", "4"), 0.02, usual) == :unusable(:too_few_holes)
+  expect estimate_text(each("4 4", "4 4.01 4.3"), 0.02, usual) == :unusable(:one_hole)
+  expect estimate_text("0 120001", 0.02, usual) == :unusable(:too_long)
+}
