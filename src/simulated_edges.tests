@@ -1,0 +1,161 @@
+// Tries the estimate on made-up edges whose true pitch is known, and against a brute-force model.
+import random
+import ./estimate { Estimate, estimate }
+import ./ruler { Position }
+import ./search { Length, PitchRange }
+
+type Micrometers = Int where 0 <= it <= 20_000
+type TruePitch = Int where 1200 <= it <= 2200  // in micrometers
+type Error = Int where -30 <= it <= 30         // in micrometers, so never more than the uncertainty
+type Missing = Int where 0 <= it <= 4
+
+// A hole that survived, and how many were lost just before it.
+data Survivor { missing: Missing, error: Error }
+
+type Survivors = List<Survivor> where 2 <= it.size <= 30
+type Scatter = List<Micrometers> where 2 <= it.size <= 8
+
+const uncertainty: Length = 0.03
+const usual = PitchRange { low: 1.2, high: 2.2 }
+const wide = PitchRange { low: 0.6, high: 7.0 }
+
+fn position(micrometers: Int) -> Position { i128(micrometers) * 100_000_000_000_000_000 }
+
+fn true_places(survivors: Survivors) -> List<Int> {
+  var places: List<Int> = [0]
+  for survivor in survivors[1..] { places.push(places[places.size - 1] + survivor.missing + 1) }
+  places
+}
+
+fn measure(survivors: Survivors, pitch: TruePitch) -> List<Position> {
+  places = true_places(survivors)
+  List.filled_by(places.size, i => position(places[i] * pitch + survivors[i].error))
+}
+
+fn shows(result: Estimate, places: [Int]) -> Bool {
+  fits = match result {
+    :chosen(fit) => List.filled(1, fit)
+    :tied(tied) => tied
+    :unusable(problem) => panic("the edge was refused: {problem.message}")
+  }
+
+  fits.any(fit => fit.holes.map(hole => hole.place) == places)
+}
+
+test "whichever holes are missing, the true pitch is chosen or is among the tied" (
+  survivors: Survivors,
+  pitch: TruePitch,
+  is_wide: Bool,
+) {
+  range = if is_wide { PitchRange { ..wide, low: 1.2 } } else { usual }
+  result = estimate(measure(survivors, pitch), uncertainty, range)
+  expect shows(result, true_places(survivors))
+  if result is :chosen(fit) {
+    worst_error = fit.pitch_error(uncertainty) * F64(survivors.size).sqrt()
+    expect fit.pitch.is_near(F64(pitch) / 1000.0, worst_error + 1e-9)
+    expect fit.is_within_noise
+  }
+}
+
+test "a pitch and its half are both shown when both are in range" (
+  survivors: Survivors,
+  pitch: TruePitch,
+) {
+  result = estimate(measure(survivors, pitch), uncertainty, wide)
+  places = true_places(survivors)
+  expect result is :tied(_)
+  expect shows(result, places) and shows(result, places.map(place => 2 * place))
+}
+
+test "no scatter of holes gets a pitch whose half is in range" (scatter: Scatter, is_fine: Bool) {
+  if estimate(scatter.map(position), if is_fine { 0.0001 } else { 0.1 }, wide) is :chosen(fit) {
+    expect fit.pitch / 2.0 < wide.low
+  }
+}
+
+test "the order of the positions doesn't matter" (scatter: Scatter) {
+  expect estimate(scatter.map(position), uncertainty, usual)
+    == estimate(scatter.sorted().map(position), uncertainty, usual)
+}
+
+// Gives each hole of a 25-hole edge a normal error, and loses about a third of them.
+fn noisy_edge(edit rng: random.Rng, pitch: F64, deviation: F64) -> List<Position> {
+  var positions = List<Position>()
+  for place in 0..25 {
+    if rng.chance(0.35) { continue }
+    at = (F64(place) * pitch + deviation * rng.normal()) * 1000.0
+    positions.push(position(at.round().to_int() else panic("an edge is short")))
+  }
+
+  positions
+}
+
+test "ordinary edges get an answer, and its standard error is honest" {
+  var rng = random.new(1), within_one = 0
+  for _ in 0..300 {
+    pitch = 1.25 + 0.9 * rng.float()
+    :chosen(fit) = estimate(noisy_edge(edit rng, pitch, 0.05), 0.05, usual) else panic("declined")
+    expect fit.pitch.is_near(pitch, 4.0 * fit.pitch_error(0.05))
+    if fit.pitch.is_near(pitch, fit.pitch_error(0.05)) { within_one += 1 }
+  }
+
+  expect 180 <= within_one <= 229  // 68% of 300, give or take three standard deviations
+}
+
+test "on very noisy edges, a small pitch doesn't win just by being small" {
+  var rng = random.new(2)
+  for _ in 0..100 {
+    result = estimate(noisy_edge(edit rng, 1.6, 0.25), 0.25, PitchRange { low: 0.7, high: 2.0 })
+    :tied(fits) = result else panic("a pitch was chosen")
+    expect fits.any(fit => fit.pitch.is_near(1.6, 0.05))
+  }
+}
+
+// The model. It tries every way to number the holes, and returns the least sum of squared
+// residuals that any of them allows in the usual range.
+fn least_squares(points: [F64], places: [Int]) -> F64 {
+  if places.size == points.size { return line_squares(points, places) }
+
+  gap = points[places.size] - points[places.size - 1]
+  var least = F64.infinity()
+  for step in 0..20 {
+    // No residual is over half a pitch, so a gap is within one pitch of its count of pitches.
+    if gap / usual.high - 1.0 <= F64(step) <= gap / usual.low + 1.0 {
+      least = min(least, least_squares(points, places + [places[places.size - 1] + step]))
+    }
+  }
+
+  least
+}
+
+fn line_squares(points: [F64], places: [Int]) -> F64 {
+  count = F64(points.size)
+  var mean_point = 0.0, covariance = 0.0, variance = 0.0, squares = 0.0
+  for point in points { mean_point += point / count }
+  centered = places.map(place => F64(place) - F64(places.sum()) / count)
+  for i, place in centered {
+    covariance += place * points[i]
+    variance += place * place
+  }
+
+  pitch = if variance > 0.0 { (covariance / variance).clamp(usual.low, usual.high) } else { 0.0 }
+  for i, place in centered { squares += (points[i] - mean_point - place * pitch).powi(2) }
+  squares
+}
+
+test "no way of numbering the holes fits better than the best that's shown" {
+  var rng = random.new(3)
+  for _ in 0..300 {
+    scatter = List.filled_by(5, _ => rng.below(12_000)).sorted()
+    points = scatter.map(at => F64(at) / 1000.0)
+    found = match estimate(scatter.map(position), 1.0, usual) {
+      :chosen(fit) => fit.chi_square
+      :tied(fits) => fits.map(fit => fit.chi_square).min() else panic("a tie has fits")
+      // This refusal is right only if calling them all one hole is the best numbering.
+      :unusable(:one_hole) => line_squares(points, [0, 0, 0, 0, 0])
+      :unusable(problem) => panic("the edge was refused: {problem.message}")
+    }
+
+    expect found.is_near(least_squares(points, [0]), 1e-9)
+  }
+}
