@@ -1,0 +1,111 @@
+// Words an estimate for the terminal.
+import unicode
+import ./circle
+import ./estimate { Fit }
+import ./ruler { Position }
+import ./search { Length, PitchRange }
+
+const max_residual_tables = 4  // More wouldn't fit side by side in 80 columns.
+
+pub type Report { positions: List<Position>, uncertainty: Length, range: PitchRange }
+
+pub fn Report.new(positions: [Position], uncertainty: Length, range: PitchRange) -> Report {
+  Report { positions: positions.sorted(), uncertainty, range }
+}
+
+pub fn Report.chosen(self, fit: Fit) -> Text {
+  pitch_error = @length(fit.pitch_error(@uncertainty))
+  gauge_error = @gauge(fit.gauge_error(@uncertainty))
+  summary = """
+    Pitch         {@length(fit.pitch)} ± {pitch_error} mm
+    Gauge         {@gauge(fit.gauge())} ± {gauge_error} holes in 2 cm
+    Holes         {fit.holes.size} measured, {circle.count_missing(fit.holes)} missing
+    RMS residual  {@length(fit.rms_residual())} mm
+    Chi-square    {fit.chi_square.to_fixed(1)}
+
+    """
+
+  var sections: List<Text> = [summary]
+  if not fit.is_within_noise { sections.push(poor_fit_warning) }
+  if fit.pitch == @range.low or fit.pitch == @range.high { sections.push(range_end_warning) }
+  sections.push(@residual_table([fit]))
+  sections.join("\n")
+}
+
+pub fn Report.tied(self, fits: [Fit]) -> Text {
+  heading = "No pitch chosen: {fits.size} pitches can't be told apart at this uncertainty.\n"
+  var sections: List<Text> = [heading, @pitch_table(fits)]
+  if not fits.any(fit => fit.is_within_noise) { sections.push(poor_fit_warning) }
+
+  shown = fits.first_items(max_residual_tables)
+  pitches = shown.map(fit => @length(fit.pitch)).join(", ")
+  sections.push("Residuals at {pitches} mm, from left to right:\n" + @residual_table(shown))
+  sections.join("\n")
+}
+
+const poor_fit_warning = """
+  Warning: poor fit. The residuals are larger than the uncertainty explains.
+  Look for a stray position, or try a wider range of pitches.
+
+  """
+
+const range_end_warning =
+  "Warning: this pitch is at an end of the range. A better one may lie outside.\n"
+
+fn Report.pitch_table(self, fits: [Fit]) -> Text {
+  var rows: List<List<Text>> = [["Pitch (mm)", "Gauge", "Missing", "RMS residual", "Chi-square"]]
+  for fit in fits {
+    rows.push([
+      @length(fit.pitch),
+      @gauge(fit.gauge()),
+      "{circle.count_missing(fit.holes)}",
+      @length(fit.rms_residual()),
+      fit.chi_square.to_fixed(1),
+    ])
+  }
+
+  right_aligned(rows)
+}
+
+// Has a row for each position, and a pair of columns for each fit.
+fn Report.residual_table(self, fits: [Fit]) -> Text {
+  var heading: List<Text> = ["Position"]
+  for _ in fits { heading.append(["Hole", "Residual"]) }
+
+  var rows: List<List<Text>> = [heading]
+  for i, position in @positions {
+    var row: List<Text> = [@length(ruler.millimeters(position))]
+    for fit in fits {
+      hole = fit.holes[i]
+      row.append(["{hole.place + 1}", with_sign(hole.residual, @decimal_places())])
+    }
+
+    rows.push(row)
+  }
+
+  right_aligned(rows)
+}
+
+fn right_aligned(rows: [List<Text>]) -> Text {
+  unicode.format_table(rows, List.filled(rows[0].size, unicode.Align.right))
+}
+
+// Lengths have at least four places, and enough to show a hundredth of the uncertainty.
+fn Report.decimal_places(self) -> Int {
+  for places in 4..8 {
+    if @uncertainty >= F64.from_decimal(1, 2 - places) { return places }
+  }
+
+  8
+}
+
+fn Report.length(self, millimeters: F64) -> Text { millimeters.to_fixed(@decimal_places()) }
+
+fn Report.gauge(self, gauge: F64) -> Text { gauge.to_fixed(@decimal_places() - 1) }
+
+// A number that rounds to zero gets no sign.
+fn with_sign(number: F64, places: Int) -> Text {
+  digits = number.abs().to_fixed(places)
+  if digits == (0.0).to_fixed(places) { return digits }
+  if number < 0.0 { "-{digits}" } else { "+{digits}" }
+}

@@ -1,0 +1,70 @@
+import ./estimate
+
+// Reports on the positions, for pitches from `low` to 2.2 mm.
+fn report_on(text: Str, uncertainty: Length = 0.03, low: Length = 1.2) -> Text {
+  positions = ruler.parse_positions(text)
+  range = PitchRange { low, high: 2.2 }
+  report = Report(positions, uncertainty, range)
+  match estimate.estimate(positions, uncertainty, range) {
+    :chosen(fit) => report.chosen(fit)
+    :tied(fits) => report.tied(fits)
+    :unusable(problem) => panic("the edge was refused: {problem.message}")
+  }
+}
+
+test "a chosen pitch is shown with each position's residual, in order along the edge" {
+  expect report_on("16.42 10 14.78 11.63") == """
+    Pitch         1.5990 ± 0.0095 mm
+    Gauge         12.508 ± 0.074 holes in 2 cm
+    Holes         4 measured, 1 missing
+    RMS residual  0.0191 mm
+    Chi-square    1.6
+
+    Position  Hole  Residual
+     10.0000     1   -0.0095
+     11.6300     2   +0.0215
+     14.7800     4   -0.0265
+     16.4200     5   +0.0145
+
+    """
+}
+
+test "a tie shows both pitches and both sets of residuals" {
+  expect report_on("0 1.6 4.8", low: 0.7) == """
+    No pitch chosen: 2 pitches can't be told apart at this uncertainty.
+
+    Pitch (mm)   Gauge  Missing  RMS residual  Chi-square
+        1.6000  12.500        1        0.0000         0.0
+        0.8000  25.000        4        0.0000         0.0
+
+    Residuals at 1.6000, 0.8000 mm, from left to right:
+    Position  Hole  Residual  Hole  Residual
+      0.0000     1    0.0000     1    0.0000
+      1.6000     2    0.0000     3    0.0000
+      4.8000     4    0.0000     7    0.0000
+
+    """
+}
+
+test "a tie of many lists them all, with residuals for the widest four" {
+  text = report_on("0 2 4 6", uncertainty: 0.01, low: 0.39)
+  expect text.contains("5 pitches") and text.contains("0.4000  50.000")
+  expect text.contains("Residuals at 2.0000, 1.0000, 0.6667, 0.5000 mm,")
+  expect text.lines().all(line => line.size <= 80)
+}
+
+test "a poor fit gets a warning, whether or not it's tied" {
+  stray = "0 1.6 3.2 4.9 6.4 8 9.6"
+  expect report_on(stray, uncertainty: 0.01).contains("Warning: poor fit")
+  tie = report_on(stray, uncertainty: 0.01, low: 0.7)
+  expect tie.contains("No pitch chosen") and tie.contains("Warning: poor fit")
+}
+
+test "a pitch at an end of the range gets a warning" {
+  expect report_on(each("0 1.19 2.38 3.57", "0 2.21 4.42 6.63")).contains("at an end of the range")
+}
+
+test "finer measurements get more decimal places" {
+  (uncertainty, pitch) = each((0.01, "1.6000 ±"), (0.009, "1.60000 ±"), (0.000001, "1.60000000 ±"))
+  expect report_on("0 1.6 3.2", uncertainty).contains(pitch)
+}
