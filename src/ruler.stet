@@ -12,6 +12,11 @@ pub type Position = i128 where -max_units <= it <= max_units
 
 pub data BadPosition { line_number: Int, word: Text }
 
+pub fn BadPosition.message(self) -> LogLine {
+  rule: LogLine = "a plain decimal such as 12.35, up to 10^12 and with at most 20 places"
+  "line {@line_number}: {@word} isn't a position, which is {rule}"
+}
+
 // Reads millimeters in plain decimal notation, such as "12", "-0.35" or ".5".
 pub fn parse_position(word: Str) -> Position? {
   unsigned = word.strip_prefix("-") else word.trim_prefix("+")
