@@ -14,8 +14,8 @@ pub fn Report.new(positions: [Position], uncertainty: Length, range: PitchRange)
 }
 
 pub fn Report.chosen(self, fit: Fit) -> Text {
-  pitch_error = @length(fit.pitch_error(@uncertainty))
-  gauge_error = @gauge(fit.gauge_error(@uncertainty))
+  pitch_error = rounded_up(fit.pitch_error(@uncertainty), @length_places())
+  gauge_error = rounded_up(fit.gauge_error(@uncertainty), @gauge_places())
   summary = """
     Pitch         {@length(fit.pitch)} ± {pitch_error} mm
     Gauge         {@gauge(fit.gauge())} ± {gauge_error} holes in 2 cm
@@ -77,7 +77,7 @@ fn Report.residual_table(self, fits: [Fit]) -> Text {
     var row: List<Text> = [@length(ruler.millimeters(position))]
     for fit in fits {
       hole = fit.holes[i]
-      row.append(["{hole.place + 1}", with_sign(hole.residual, @decimal_places())])
+      row.append(["{hole.place + 1}", with_sign(hole.residual, @length_places())])
     }
 
     rows.push(row)
@@ -91,7 +91,7 @@ fn right_aligned(rows: [List<Text>]) -> Text {
 }
 
 // Lengths have at least four places, and enough to show a hundredth of the uncertainty.
-fn Report.decimal_places(self) -> Int {
+fn Report.length_places(self) -> Int {
   for places in 4..8 {
     if @uncertainty >= F64.from_decimal(1, 2 - places) { return places }
   }
@@ -99,9 +99,17 @@ fn Report.decimal_places(self) -> Int {
   8
 }
 
-fn Report.length(self, millimeters: F64) -> Text { millimeters.to_fixed(@decimal_places()) }
+fn Report.gauge_places(self) -> Int { @length_places() - 1 }
 
-fn Report.gauge(self, gauge: F64) -> Text { gauge.to_fixed(@decimal_places() - 1) }
+fn Report.length(self, millimeters: F64) -> Text { millimeters.to_fixed(@length_places()) }
+
+fn Report.gauge(self, gauge: F64) -> Text { gauge.to_fixed(@gauge_places()) }
+
+// An error is rounded up, so that a long edge doesn't claim to be exact.
+fn rounded_up(error: F64, places: Int) -> Text {
+  scale = F64.from_decimal(1, places)
+  ((error * scale).ceil() / scale).to_fixed(places)
+}
 
 // A number that rounds to zero gets no sign.
 fn with_sign(number: F64, places: Int) -> Text {

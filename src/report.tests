@@ -15,7 +15,7 @@ fn report_on(text: Str, uncertainty: Length = 0.03, low: Length = 1.2) -> Text {
 test "a chosen pitch is shown with each position's residual, in order along the edge" {
   expect report_on("16.42 10 14.78 11.63") == """
     Pitch         1.5990 ± 0.0095 mm
-    Gauge         12.508 ± 0.074 holes in 2 cm
+    Gauge         12.508 ± 0.075 holes in 2 cm
     Holes         4 measured, 1 missing
     RMS residual  0.0191 mm
     Chi-square    1.6
@@ -67,4 +67,9 @@ test "a pitch at an end of the range gets a warning" {
 test "finer measurements get more decimal places" {
   (uncertainty, pitch) = each((0.01, "1.6000 ±"), (0.009, "1.60000 ±"), (0.000001, "1.60000000 ±"))
   expect report_on("0 1.6 3.2", uncertainty).contains(pitch)
+}
+
+test "a tiny error isn't shown as zero" {
+  text = report_on(List.filled_by(300, place => "{2 * place}").join(" "))
+  expect text.contains("2.0000 ± 0.0001 mm") and text.contains("10.000 ± 0.001 holes")
 }

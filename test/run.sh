@@ -22,7 +22,7 @@ usual="-u 0.03 --min-pitch 1.2 --max-pitch 2.2"
 printf '10 11.63\n14.78 16.42\n' > edge
 
 expect_exit 0 "$PROGRAM" edge $usual
-expect_text out '12.508 ± 0.074'
+expect_text out '12.508 ± 0.075'
 
 expect_exit 1 "$PROGRAM" -u 0.03 --min-pitch 0.7 --max-pitch 2.2 < edge
 expect_text out '2 pitches'
