@@ -1,0 +1,27 @@
+#!/bin/sh
+# Runs the built program, $PROGRAM, on a very long edge and on the widest search that it allows.
+set -eux  # The trace shows which check failed.
+
+# Prints a row of holes 1.6 mm apart, with small errors, and with every fourth one missing.
+holes() {
+  LC_ALL=C awk -v count="$1" 'BEGIN {
+    for (i = 0; i < count; i++) if (i % 4 != 2) printf "%.3f\n", i * 1.6 + 0.04 * sin(i * i)
+  }'
+}
+
+holes 2000 | "$PROGRAM" -u 0.03 --min-pitch 1.2 --max-pitch 2.2 > out
+grep -q '^Pitch  *1\.6000 ' out
+grep -q '1500 measured, 500 missing' out
+
+# This edge is 49.6 mm long, which is nearly 100,000 times the smallest pitch.
+holes 32 > edge
+code=0
+"$PROGRAM" edge -u 0.03 --min-pitch 0.0005 --max-pitch 1000000 > out || code=$?
+[ "$code" = 1 ]
+# With these errors, a straight line through the holes has a slope of 1.5994.
+grep -qF 'Residuals at 1.5994, 0.7997, 0.5331, 0.3998 mm' out
+
+code=0
+"$PROGRAM" edge -u 0.03 --min-pitch 0.0004 --max-pitch 2 2> err || code=$?
+[ "$code" = 2 ]
+grep -q 'too much to search' err
