@@ -4,6 +4,14 @@
 - **What if even the best pitch fits badly?** The spec only refuses on a tie, so the pitch is still
   reported, but with a warning and an exit code of its own.
 - **What does the uncertainty mean?** It's taken as one standard deviation, the same for every hole.
+- **What if the true pitch isn't in the range?** Nothing outside the range is tried, so rule 2 needs
+  the true pitch to be inside it. If every other hole is lost and only the double is in range, the
+  double is reported.
+- **May the input be limited?** The spec gives no limits. These keep the arithmetic exact or finite,
+  and the search within memory, and anything past them is refused:
+  - A position is a plain decimal, within ±10^12 mm, with at most 20 places.
+  - The uncertainty and the pitches are from 0.000001 to 1,000,000 mm.
+  - The edge is at most 100,000 times the smallest pitch.
 
 ## Rules that must always hold
 1. Moving the ruler's zero never changes the estimate.
@@ -12,3 +20,15 @@
 4. A pitch is never chosen while its half is in my range too.
 5. When one pitch clearly fits best, I get it, and it's inside the range that I gave.
 6. The residuals are how far each of my holes really lies from its ideal place.
+
+## Other rules
+- It takes at least two positions. They're refused if the best fit puts them all on one hole.
+- Positions that fall on the same hole count as separate measurements of it.
+- A comma doesn't separate positions, so that a decimal comma is refused and not misread.
+- A tie lists the best pitch, and the best rival for each whole number of holes more or fewer along
+  the edge, widest first. Residuals are shown for the widest four.
+- A tie in which nothing fits gets the poor-fit warning, and still exits with 1.
+- A chosen pitch at an end of the range gets a warning, which doesn't change the exit code.
+- Two holes are given one degree of freedom in the test for a tie. The percentile is an
+  approximation that's high by up to about 0.35.
+- Lengths have four decimal places, or up to eight for a finer uncertainty. Each ± is rounded up.
