@@ -48,6 +48,14 @@ pub fn sum_of_squares(holes: [Hole]) -> F64 {
   math.sum_of(holes, hole => hole.residual * hole.residual)
 }
 
+// Returns the most that rounding can move a sum of squares. Each residual is a difference between
+// lengths as long as the edge, so it may be off by a few of the span's last bits.
+pub fn rounding(hole_count: Int, span: F64, squares: F64) -> F64 {
+  count = F64(hole_count)
+  error = 4.0 * F64.epsilon() * span
+  error * (2.0 * (count * squares).sqrt() + count * error)
+}
+
 // Counts the ideal holes, between the first and the last, at which nothing was measured.
 pub fn count_missing(holes: [Hole]) -> Int {
   var missing = 0

@@ -31,6 +31,12 @@ test "a pitch ties with its half and its third, even at the ends of the range" {
   expect estimate_text(row, 0.02, PitchRange { low: 1.0, high: 2.0 }).pitches() == [1.8]
 }
 
+test "rounding doesn't break a tie, however fine the uncertainty" {
+  range = PitchRange { low: 720.0, high: 1920.0 }
+  expect estimate_text("0 1594 3125 4826", 0.000001, range).pitches() == [1600.9, 800.45]
+  expect estimate_text("0 1575 3228 4727", 0.000001, range).pitches() == [1583.4, 791.7]
+}
+
 test "losing every other hole gives a tie, and one hole between them settles it" {
   range = PitchRange { low: 1.2, high: 3.5 }
   expect estimate_text("0 3.2 6.4 9.6", 0.02, range).pitches() == [3.2, 1.6]

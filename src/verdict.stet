@@ -1,4 +1,5 @@
 // Decides whether the best candidate stands alone, or ties with a distinct pitch.
+import ./circle
 import ./search { Candidate, Length }
 
 // A chi-square that's within this of the best one is less than three standard deviations worse.
@@ -26,10 +27,15 @@ pub fn Edge.noise_limit(self) -> F64 {
 // Whether the uncertainty is enough to explain the candidate's residuals.
 pub fn Edge.fits(self, candidate: Candidate) -> Bool { @chi_square(candidate) <= @noise_limit() }
 
+// Returns the sum of squares under which another pitch fits as well as `best`.
+//
 // The margin alone wouldn't do. Residuals can't exceed half a pitch, so on a noisy edge a small
-// pitch can beat the true one by any margin, just by being small.
-fn Edge.fits_as_well(self, best: Candidate, other: Candidate) -> Bool {
-  @fits(other) or @chi_square(other) <= @chi_square(best) + tie_margin
+// pitch can beat the true one by any margin, just by being small. And at a very fine uncertainty,
+// rounding can outweigh the margin, so there's room for it in both scores and in the search.
+pub fn Edge.ceiling(self, best: Candidate) -> F64 {
+  variance = @uncertainty * @uncertainty
+  squares = max(@noise_limit() * variance, best.squares + tie_margin * variance)
+  squares + 4.0 * circle.rounding(@hole_count, @span, squares)
 }
 
 // Returns how many more holes `other` puts along the edge than `best` does, to the nearest whole
@@ -40,7 +46,7 @@ fn Edge.extra_holes(self, best: Candidate, other: Candidate) -> Int {
 
 // Whether `other` is a distinct pitch whose residuals can't be told apart from those of `best`.
 pub fn Edge.is_rival(self, best: Candidate, other: Candidate) -> Bool {
-  @extra_holes(best, other) != 0 and @fits_as_well(best, other)
+  @extra_holes(best, other) != 0 and other.squares < @ceiling(best)
 }
 
 spec fn is_among(one: Candidate, candidates: [Candidate]) -> Bool {
