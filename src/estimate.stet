@@ -49,15 +49,17 @@ pub fn estimate(positions: [Position], uncertainty: Length, range: PitchRange) -
 
   edge = Edge { hole_count: offsets.size, span: search.span(offsets), uncertainty }
   match verdict.decide(edge, search.candidates(offsets, range)) {
-    :chosen(best) => {
-      fit = describe(offsets, edge, best)
-      if fit.holes.all(hole => hole.place == 0) { :unusable(:one_hole) } else { :chosen(fit) }
-    }
+    :chosen(best) | :tied(best, _) if is_one_hole(offsets, best) => :unusable(:one_hole)
+    :chosen(best) => :chosen(describe(offsets, edge, best))
     :tied(best, rivals) => {
       widest_first = (rivals + [best]).sorted_by(candidate => -candidate.pitch)
       :tied(widest_first.map(candidate => describe(offsets, edge, candidate)))
     }
   }
+}
+
+fn is_one_hole(offsets: [F64], candidate: Candidate) -> Bool {
+  circle.wrap(offsets, candidate.pitch).all(hole => hole.place == 0)
 }
 
 fn describe(offsets: [F64], edge: Edge, candidate: Candidate) -> Fit {

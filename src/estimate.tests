@@ -64,3 +64,8 @@ test "positions that show no spacing are refused" {
   expect estimate_text(each("4 4", "4 4.01 4.3"), 0.02, usual) == :unusable(:one_hole)
   expect estimate_text("0 120001", 0.02, usual) == :unusable(:too_long)
 }
+
+test "one hole is refused, even if the range is wide enough for a tie" {
+  range = PitchRange { low: 1.0, high: 100.0 }
+  expect estimate_text("0 0.35 0.35 0.35 0.35 0.7", 0.03, range) == :unusable(:one_hole)
+}
