@@ -62,7 +62,7 @@ fn scan_pitches(span: F64, range: PitchRange) -> List<Length> {
   pitches
 }
 
-fn score(offsets: [F64], pitch: Length) -> Candidate {
+pub fn score(offsets: [F64], pitch: Length) -> Candidate {
   claim identical(result.pitch, pitch)
 
   Candidate { pitch, squares: circle.sum_of_squares(circle.wrap(offsets, pitch)) }

@@ -1,0 +1,47 @@
+// Puts a floor under the scores of all the pitches between two that were tried.
+//
+// With the holes' numbers held fixed, the score is a parabola in the pitch. At a pitch of zero,
+// each of these parabolas has the same value, the offsets' spread. None is below the real score at
+// either end of a gap, since that's the least of them. So inside the gap, none is below the one
+// parabola that goes through those three points. If both ends number the holes alike, that one is
+// the score itself, and its bottom is the least-squares pitch.
+import math
+import ./circle
+import ./search { Candidate }
+
+pub data Gap { narrow: Candidate, wide: Candidate }
+
+// All that a floor needs to know about the offsets.
+pub data Extent {
+  hole_count: Int,
+  span: F64,
+  spread: F64,  // the sum of the offsets' squared distances from their mean
+}
+
+pub fn Extent.of(offsets: [F64]) -> Extent {
+  mean = math.sum(offsets) / F64(offsets.size)
+  spread = math.sum_of(offsets, offset => (offset - mean) * (offset - mean))
+  Extent { hole_count: offsets.size, span: search.span(offsets), spread }
+}
+
+fn Extent.rounding(self, squares: F64) -> F64 { circle.rounding(@hole_count, @span, squares) }
+
+// Returns the floor, and the pitch at which it's lowest. No score in the gap is under the floor by
+// more than twice its rounding. The floor is raised by that much, or a search would chase noise.
+pub fn Gap.floor(self, extent: Extent) -> Candidate {
+  narrow = @narrow.squares - extent.rounding(@narrow.squares)
+  wide = @wide.squares - extent.rounding(@wide.squares)
+  width = @wide.pitch - @narrow.pitch
+  slope = (wide - narrow) / width
+  curvature = (slope + (extent.spread - narrow) / @narrow.pitch) / @wide.pitch
+
+  // The bottom is measured from the lower end, so that a high score can't swamp a low one.
+  distance = (width - slope.abs() / curvature) / 2.0
+  pitch = if narrow <= wide { @narrow.pitch + distance } else { @wide.pitch - distance }
+  if not (curvature > 0.0 and @narrow.pitch < pitch < @wide.pitch) {
+    return if @narrow.squares < @wide.squares { @narrow } else { @wide }
+  }
+
+  squares = max(min(narrow, wide) - curvature * distance * distance, 0.0)
+  Candidate { pitch, squares: squares + 2.0 * extent.rounding(squares) }
+}
