@@ -38,13 +38,22 @@ pub fn candidates(offsets: [F64], range: PitchRange) -> List<Candidate> {
 
   claim every candidate in result { range.has(candidate.pitch) }
 
-  scan = scan_pitches(span(offsets), range).map(pitch => score(offsets, pitch))
+  steps = scan(offsets, range)
   var bottoms = List<Candidate>()
-  for i, candidate in scan {
-    if is_dip(scan, i) { bottoms.push(refine(offsets, range, candidate)) }
+  for i, candidate in steps {
+    if is_dip(steps, i) { bottoms.push(refine(offsets, range, candidate)) }
   }
 
-  scan + bottoms
+  steps + bottoms
+}
+
+// Scores pitches across the whole range, widest first.
+pub fn scan(offsets: [F64], range: PitchRange) -> List<Candidate> {
+  require is_searchable(offsets, range)
+
+  claim every candidate in result { range.has(candidate.pitch) }
+
+  scan_pitches(span(offsets), range).map(pitch => score(offsets, pitch))
 }
 
 // The steps are even in turns per millimeter, and both ends of the range are included.
