@@ -2,6 +2,7 @@
 import ./circle { Hole }
 import ./ruler { Position }
 import ./search { Candidate, Length, PitchRange }
+import ./survey { Survey }
 import ./verdict { Edge }
 
 const gauge_length = 20.0  // A gauge counts the holes in two centimeters.
@@ -47,11 +48,16 @@ pub fn estimate(positions: [Position], uncertainty: Length, range: PitchRange) -
   if offsets.size < 2 { return :unusable(:too_few_holes) }
   if not search.is_searchable(offsets, range) { return :unusable(:too_long) }
 
+  survey = Survey(offsets, range)
+  best = survey.best_in(range, F64.infinity())
+  if is_one_hole(offsets, best) { return :unusable(:one_hole) }
+
   edge = Edge { hole_count: offsets.size, span: search.span(offsets), uncertainty }
-  match verdict.decide(edge, search.candidates(offsets, range)) {
-    :chosen(best) | :tied(best, _) if is_one_hole(offsets, best) => :unusable(:one_hole)
-    :chosen(best) => :chosen(describe(offsets, edge, best))
-    :tied(best, rivals) => {
+  ceiling = edge.ceiling(best)
+  challengers = edge.rival_zones(best, range).map(zone => survey.best_in(zone, ceiling))
+  match verdict.decide(edge, best, challengers) {
+    :chosen(_) => :chosen(describe(offsets, edge, best))
+    :tied(_, rivals) => {
       widest_first = (rivals + [best]).sorted_by(candidate => -candidate.pitch)
       :tied(widest_first.map(candidate => describe(offsets, edge, candidate)))
     }

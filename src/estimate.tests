@@ -49,6 +49,12 @@ test "a long tear ties the counts of holes across it, unless the measurements ar
   expect estimate_text(row, 0.01, usual).pitches() == [1.6]
 }
 
+test "a rival between two steps of the scan ties, whatever the range" {
+  row = "-0.128 1.445 3.195 4.589 6.009 7.723"
+  range = PitchRange { ..usual, low: each(1.2, 1.3, 1.41) }
+  expect estimate_text(row, 0.15, range).pitches() == [1.553, 1.413]
+}
+
 test "two holes are enough, if only one count fits between them" {
   expect estimate_text("0 1.6", 0.02, usual).pitches() == [1.6]
   expect estimate_text("0 6", 0.02, usual).pitches() == [2.0, 1.5, 1.2]

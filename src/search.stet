@@ -3,7 +3,7 @@ import math
 import ./circle { Hole }
 
 // From one pitch of the scan to the next, the last hole slips at most 1/32 of a turn against the
-// first. A good fit stays good for about half a turn, so the scan can't step over one.
+// first. That's close enough for the floors between steps to rule out nearly every gap at once.
 pub const steps_per_turn = 32
 
 // The scan is held in memory, and its length grows with the number of pitches along the edge.
@@ -21,8 +21,7 @@ pub data Candidate {
 
 pub fn PitchRange.has(self, pitch: F64) -> Bool { @low <= pitch <= @high }
 
-// A best fit may lie past the range, and then the range's end is the best that's allowed.
-fn PitchRange.nearest(self, pitch: F64) -> Length {
+pub fn PitchRange.nearest(self, pitch: F64) -> Length {
   if pitch >= @high { @high } else if pitch > @low { pitch } else { @low }
 }
 
@@ -30,21 +29,6 @@ pub fn span(offsets: [F64]) -> F64 { offsets[offsets.size - 1] - offsets[0] }
 
 pub fn is_searchable(offsets: [F64], range: PitchRange) -> Bool {
   not offsets.is_empty() and span(offsets) / range.low <= F64(max_turns)
-}
-
-// Returns every pitch of the scan, and then the bottom of each dip in their scores.
-pub fn candidates(offsets: [F64], range: PitchRange) -> List<Candidate> {
-  require is_searchable(offsets, range)
-
-  claim every candidate in result { range.has(candidate.pitch) }
-
-  steps = scan(offsets, range)
-  var bottoms = List<Candidate>()
-  for i, candidate in steps {
-    if is_dip(steps, i) { bottoms.push(refine(offsets, range, candidate)) }
-  }
-
-  steps + bottoms
 }
 
 // Scores pitches across the whole range, widest first.
@@ -75,34 +59,6 @@ pub fn score(offsets: [F64], pitch: Length) -> Candidate {
   claim identical(result.pitch, pitch)
 
   Candidate { pitch, squares: circle.sum_of_squares(circle.wrap(offsets, pitch)) }
-}
-
-fn is_dip(scan: [Candidate], at: Int) -> Bool {
-  (at == 0 or scan[at].squares <= scan[at - 1].squares)
-    and (at == scan.size - 1 or scan[at].squares <= scan[at + 1].squares)
-}
-
-// Numbers the holes, fits a pitch to those numbers, and repeats for as long as that helps.
-fn refine(offsets: [F64], range: PitchRange, start: Candidate) -> Candidate {
-  claim if range.has(start.pitch) { range.has(result.pitch) }
-
-  var best = start
-  loop {
-    holes = circle.wrap(offsets, best.pitch)
-    correction = residual_slope(holes) else return best
-    next = score(offsets, range.nearest(best.pitch + correction))
-    if next.squares < best.squares { best = next } else { return best }
-  }
-}
-
-// Returns the least-squares growth in the residuals from one place to the next, or none if the
-// holes all share a place. It goes by place and not by order, so a missing hole can't stretch it.
-fn residual_slope(holes: [Hole]) -> F64? {
-  spread = place_spread(holes)
-  if spread == 0.0 { return none }
-
-  mean = mean_place(holes)
-  math.sum_of(holes, hole => (F64(hole.place) - mean) * hole.residual) / spread
 }
 
 // Returns the sum of the places' squared distances from their mean.

@@ -1,6 +1,6 @@
 // Decides whether the best candidate stands alone, or ties with a distinct pitch.
 import ./circle
-import ./search { Candidate, Length }
+import ./search { Candidate, Length, PitchRange }
 
 // A chi-square that's within this of the best one is less than three standard deviations worse.
 pub const tie_margin = 9.0
@@ -38,50 +38,82 @@ pub fn Edge.ceiling(self, best: Candidate) -> F64 {
   squares + 4.0 * circle.rounding(@hole_count, @span, squares)
 }
 
-// Returns how many more holes `other` puts along the edge than `best` does, to the nearest whole
-// hole. If that's none, it's the same pitch, measured a little differently.
-fn Edge.extra_holes(self, best: Candidate, other: Candidate) -> Int {
-  (@span / other.pitch - @span / best.pitch).round().to_int() else panic("the edge is searchable")
+// Returns the pitch that puts `extra` and a half more holes along the edge than `best` does.
+fn Edge.border(self, best: Candidate, extra: Int) -> F64 {
+  holes = @span / best.pitch + (F64(extra) + 0.5)
+  if holes > 0.0 { @span / holes } else { F64.infinity() }
+}
+
+// Whether `pitch` puts at least half a hole more or fewer along the edge than `best` does. If not,
+// it's the same pitch, measured a little differently.
+pub fn Edge.is_distinct(self, best: Candidate, pitch: F64) -> Bool {
+  pitch <= @border(best, 0) or pitch >= @border(best, -1)
 }
 
 // Whether `other` is a distinct pitch whose residuals can't be told apart from those of `best`.
 pub fn Edge.is_rival(self, best: Candidate, other: Candidate) -> Bool {
-  @extra_holes(best, other) != 0 and other.squares < @ceiling(best)
+  @is_distinct(best, other.pitch) and other.squares < @ceiling(best)
+}
+
+// Divides the pitches that are distinct from `best` into a zone for each whole number of holes more
+// or fewer along the edge, widest first. Neighbors share their border.
+pub fn Edge.rival_zones(self, best: Candidate, range: PitchRange) -> List<PitchRange> {
+  wider = @border(best, -1)
+  narrower = @border(best, 0)
+  var zones = List<PitchRange>()
+  if wider <= range.high {
+    zones += @cut_at_borders(best, PitchRange { low: range.nearest(wider), high: range.high })
+  }
+
+  if narrower >= range.low {
+    zones += @cut_at_borders(best, PitchRange { low: range.low, high: range.nearest(narrower) })
+  }
+
+  zones
+}
+
+fn Edge.cut_at_borders(self, best: Candidate, side: PitchRange) -> List<PitchRange> {
+  var zones = List<PitchRange>(), high = side.high
+  for extra in @extra_holes(best, side.high) - 1..@extra_holes(best, side.low) + 1 {
+    low = @border(best, extra)
+    if side.low < low < high {
+      zones.push(PitchRange { low, high })
+      high = low
+    }
+  }
+
+  zones.push(PitchRange { low: side.low, high })
+  zones
+}
+
+// Returns how many more holes `pitch` puts along the edge than `best` does, to the nearest hole.
+fn Edge.extra_holes(self, best: Candidate, pitch: Length) -> Int {
+  (@span / pitch - @span / best.pitch).round().to_int() else panic("the edge is searchable")
 }
 
 spec fn is_among(one: Candidate, candidates: [Candidate]) -> Bool {
   any candidate in candidates { identical(candidate, one) }
 }
 
-spec fn is_best(best: Candidate, candidates: [Candidate]) -> Bool {
-  is_among(best, candidates) and every other in candidates { not (other.squares < best.squares) }
-}
-
-pub fn decide(edge: Edge, candidates: [Candidate]) -> Verdict {
-  require not candidates.is_empty()
-
-  // A pitch is chosen only if it's the best and has no rival.
-  claim if result is :chosen(best) {
-    is_best(best, candidates) and every other in candidates { not edge.is_rival(best, other) }
+// The challengers are the best pitch of each rival zone, in order.
+pub fn decide(edge: Edge, best: Candidate, challengers: [Candidate]) -> Verdict {
+  // A pitch is chosen only if it has no rival.
+  claim if result is :chosen(chosen) {
+    identical(chosen, best) and every other in challengers { not edge.is_rival(best, other) }
   }
 
   // A refusal always has a real rival to show.
-  claim if result is :tied(best, rivals) {
-    is_best(best, candidates)
+  claim if result is :tied(first, rivals) {
+    identical(first, best)
       and not rivals.is_empty()
-      and every rival in rivals { is_among(rival, candidates) and edge.is_rival(best, rival) }
+      and every rival in rivals { is_among(rival, challengers) and edge.is_rival(best, rival) }
   }
 
-  best = candidates.min_by(candidate => candidate.squares) else panic("there are candidates")
-
-  // Neighbors in the scan are the same rival, so only the best for each count of holes is kept.
-  var rivals = Map<Int, Candidate>()
-  for other in candidates {
-    if not edge.is_rival(best, other) { continue }
-    extra = edge.extra_holes(best, other)
-    if rivals.get(extra) is some(kept) and kept.squares <= other.squares { continue }
-    rivals[extra] = other
+  var rivals = List<Candidate>()
+  for other in challengers {
+    // Two zones may both be at their best on the border that they share.
+    if edge.is_rival(best, other) and rivals.last() != other { rivals.push(other) }
   }
 
-  if rivals.is_empty() { :chosen(best) } else { :tied(best, rivals.values()) }
+  if rivals.is_empty() { :chosen(best) } else { :tied(best, rivals) }
 }

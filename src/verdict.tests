@@ -10,21 +10,29 @@ test "the noise limit is just above the published 99.9th percentile" {
 }
 
 test "a pitch that the noise explains ties, however much better the best is" {
-  expect decide(edge, [at(2.0, 29.0), at(1.0, 0.0)]) == :tied(at(1.0, 0.0), [at(2.0, 29.0)])
-  expect decide(edge, [at(2.0, 30.0), at(1.0, 0.0)]) == :chosen(at(1.0, 0.0))
+  best = at(1.0, 0.0)
+  expect decide(edge, best, [at(2.0, 29.0)]) == :tied(best, [at(2.0, 29.0)])
+  expect decide(edge, best, [at(2.0, 30.0)]) == :chosen(best)
 }
 
 test "a pitch within 9 of the best ties, even past the noise limit" {
-  expect decide(edge, [at(2.0, 25.0), at(1.0, 34.0)]) == :tied(at(2.0, 25.0), [at(1.0, 34.0)])
-  expect decide(edge, [at(2.0, 25.0), at(1.0, 34.1)]) == :chosen(at(2.0, 25.0))
+  best = at(2.0, 25.0)
+  expect decide(edge, best, [at(1.0, 34.0)]) == :tied(best, [at(1.0, 34.0)])
+  expect decide(edge, best, [at(1.0, 34.1)]) == :chosen(best)
 }
 
 test "pitches are distinct once they differ by half a hole along the edge" {
-  expect decide(edge, [at(2.0, 1.0), at(each(1.91, 2.1), 1.0)]) is :chosen(_)
-  expect decide(edge, [at(2.0, 1.0), at(each(1.9, 2.11), 1.0)]) is :tied(_, _)
+  expect decide(edge, at(2.0, 1.0), [at(each(1.91, 2.1), 1.0)]) is :chosen(_)
+  expect decide(edge, at(2.0, 1.0), [at(each(1.9, 2.11), 1.0)]) is :tied(_, _)
 }
 
-test "each rival is shown once, at its best" {
-  scan = [at(2.0, 1.0), at(1.01, 5.0), at(1.0, 2.0), at(0.99, 6.0), at(0.5, 3.0)]
-  expect decide(edge, scan) == :tied(at(2.0, 1.0), [at(1.0, 2.0), at(0.5, 3.0)])
+test "each count of holes has one zone, and the best pitch's own count has none" {
+  zones = edge.rival_zones(at(2.0, 1.0), PitchRange { low: 1.6, high: 2.5 })
+  counts = zones.map(zone => ((20.0 / zone.high).round_to(9), (20.0 / zone.low).round_to(9)))
+  expect counts == [(8.0, 8.5), (8.5, 9.5), (10.5, 11.5), (11.5, 12.5)]
+}
+
+test "a rival on the border of two zones is shown once" {
+  challengers = [at(1.6, 2.0), at(1.6, 2.0), at(0.5, 3.0)]
+  expect decide(edge, at(2.0, 1.0), challengers) == :tied(at(2.0, 1.0), challengers[1..])
 }
