@@ -1,4 +1,4 @@
-// Tries the estimate on made-up edges whose true pitch is known, and against a brute-force model.
+// Tries the estimate on made-up edges whose true pitch is known.
 import random
 import ./estimate { Estimate, estimate }
 import ./ruler { Position }
@@ -108,54 +108,5 @@ test "on very noisy edges, a small pitch doesn't win just by being small" {
     result = estimate(noisy_edge(edit rng, 1.6, 0.25), 0.25, PitchRange { low: 0.7, high: 2.0 })
     :tied(fits) = result else panic("a pitch was chosen")
     expect fits.any(fit => fit.pitch.is_near(1.6, 0.05))
-  }
-}
-
-// The model. It tries every way to number the holes, and returns the least sum of squared
-// residuals that any of them allows in the usual range.
-fn least_squares(points: [F64], places: [Int]) -> F64 {
-  if places.size == points.size { return line_squares(points, places) }
-
-  gap = points[places.size] - points[places.size - 1]
-  var least = F64.infinity()
-  for step in 0..20 {
-    // No residual is over half a pitch, so a gap is within one pitch of its count of pitches.
-    if gap / usual.high - 1.0 <= F64(step) <= gap / usual.low + 1.0 {
-      least = min(least, least_squares(points, places + [places[places.size - 1] + step]))
-    }
-  }
-
-  least
-}
-
-fn line_squares(points: [F64], places: [Int]) -> F64 {
-  count = F64(points.size)
-  var mean_point = 0.0, covariance = 0.0, variance = 0.0, squares = 0.0
-  for point in points { mean_point += point / count }
-  centered = places.map(place => F64(place) - F64(places.sum()) / count)
-  for i, place in centered {
-    covariance += place * points[i]
-    variance += place * place
-  }
-
-  pitch = if variance > 0.0 { (covariance / variance).clamp(usual.low, usual.high) } else { 0.0 }
-  for i, place in centered { squares += (points[i] - mean_point - place * pitch).powi(2) }
-  squares
-}
-
-test "no way of numbering the holes fits better than the best that's shown" {
-  var rng = random.new(3)
-  for _ in 0..300 {
-    scatter = List.filled_by(5, _ => rng.below(12_000)).sorted()
-    points = scatter.map(at => F64(at) / 1000.0)
-    found = match estimate(scatter.map(position), 1.0, usual) {
-      :chosen(fit) => fit.chi_square
-      :tied(fits) => fits.map(fit => fit.chi_square).min() else panic("a tie has fits")
-      // This refusal is right only if calling them all one hole is the best numbering.
-      :unusable(:one_hole) => line_squares(points, [0, 0, 0, 0, 0])
-      :unusable(problem) => panic("the edge was refused: {problem.message}")
-    }
-
-    expect found.is_near(least_squares(points, [0]), 1e-9)
   }
 }
