@@ -58,6 +58,7 @@ pub fn estimate(positions: [Position], uncertainty: Length, range: PitchRange) -
   match verdict.decide(edge, best, challengers) {
     :chosen(_) => :chosen(describe(offsets, edge, best))
     :tied(_, rivals) => {
+      prove every rival in rivals { range.has(rival.pitch) }
       widest_first = (rivals + [best]).sorted_by(candidate => -candidate.pitch)
       :tied(widest_first.map(candidate => describe(offsets, edge, candidate)))
     }
@@ -69,6 +70,8 @@ fn is_one_hole(offsets: [F64], candidate: Candidate) -> Bool {
 }
 
 fn describe(offsets: [F64], edge: Edge, candidate: Candidate) -> Fit {
+  claim identical(result.pitch, candidate.pitch)
+
   Fit {
     pitch: candidate.pitch,
     holes: circle.wrap(offsets, candidate.pitch),

@@ -11,6 +11,8 @@ import ./search { Candidate }
 
 pub data Gap { narrow: Candidate, wide: Candidate }
 
+pub fn Gap.has(self, pitch: F64) -> Bool { @narrow.pitch <= pitch <= @wide.pitch }
+
 // All that a floor needs to know about the offsets.
 pub data Extent {
   hole_count: Int,
@@ -29,6 +31,8 @@ fn Extent.rounding(self, squares: F64) -> F64 { circle.rounding(@hole_count, @sp
 // Returns the floor, and the pitch at which it's lowest. No score in the gap is under the floor by
 // more than twice its rounding. The floor is raised by that much, or a search would chase noise.
 pub fn Gap.floor(self, extent: Extent) -> Candidate {
+  claim if @narrow.pitch <= @wide.pitch { @has(result.pitch) }
+
   narrow = @narrow.squares - extent.rounding(@narrow.squares)
   wide = @wide.squares - extent.rounding(@wide.squares)
   width = @wide.pitch - @narrow.pitch
@@ -44,4 +48,17 @@ pub fn Gap.floor(self, extent: Extent) -> Candidate {
 
   squares = max(min(narrow, wide) - curvature * distance * distance, 0.0)
   Candidate { pitch, squares: squares + 2.0 * extent.rounding(squares) }
+}
+
+// Whether `pitch` lies between two scored pitches, and the floor there is `least` or more.
+pub spec fn has_floor(offsets: [F64], pitch: F64, least: F64) -> Bool {
+  any gap: Gap { is_floor(offsets, gap, least) and gap.has(pitch) }
+}
+
+pub spec fn is_floor(offsets: [F64], gap: Gap, least: F64) -> Bool {
+  search.is_scored(offsets, gap.narrow)
+    and search.is_scored(offsets, gap.wide)
+    and Extent.of(offsets) returns _
+    and gap.floor(Extent.of(offsets)) returns _
+    and gap.floor(Extent.of(offsets)).squares >= least
 }

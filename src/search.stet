@@ -14,10 +14,10 @@ pub type Length = F64 where 0.000001 <= it <= 1_000_000.0
 
 pub data PitchRange { low: Length, high: Length } where low <= high
 
-pub data Candidate {
-  pitch: Length,
-  squares: F64,  // the sum of the squared residuals
-}
+// A sum of squared residuals. It's never NaN, which would pass for "no rival" in any comparison.
+pub type Squares = F64 where it >= 0.0
+
+pub data Candidate { pitch: Length, squares: Squares }
 
 pub fn PitchRange.has(self, pitch: F64) -> Bool { @low <= pitch <= @high }
 
@@ -35,7 +35,7 @@ pub fn is_searchable(offsets: [F64], range: PitchRange) -> Bool {
 pub fn scan(offsets: [F64], range: PitchRange) -> List<Candidate> {
   require is_searchable(offsets, range)
 
-  claim every candidate in result { range.has(candidate.pitch) }
+  claim every candidate in result { range.has(candidate.pitch) and is_scored(offsets, candidate) }
 
   scan_pitches(span(offsets), range).map(pitch => score(offsets, pitch))
 }
@@ -59,6 +59,13 @@ pub fn score(offsets: [F64], pitch: Length) -> Candidate {
   claim identical(result.pitch, pitch)
 
   Candidate { pitch, squares: circle.sum_of_squares(circle.wrap(offsets, pitch)) }
+}
+
+// Whether the candidate's score is the one that its pitch really gets.
+pub spec fn is_scored(offsets: [F64], candidate: Candidate) -> Bool {
+  not offsets.is_empty()
+    and score(offsets, candidate.pitch) returns _
+    and identical(score(offsets, candidate.pitch), candidate)
 }
 
 // Returns the sum of the places' squared distances from their mean.

@@ -1,21 +1,45 @@
 // Finds the best pitch in any part of the range, even if it lies between two steps of the scan.
-import ./gap { Extent, Gap }
-import ./search { Candidate, PitchRange }
+import ./gap { Extent, Gap, has_floor }
+import ./search { Candidate, Length, PitchRange, is_scored }
 
 pub type Survey {
-  offsets: List<F64>,
+  pub readonly offsets: List<F64>,
   extent: Extent,
   scan: List<Candidate>,  // widest pitch first
 }
+  claim not @offsets.is_empty()
+  claim Extent.of(@offsets) returns _ and identical(Extent.of(@offsets), @extent)
+  claim every step in @scan { is_scored(@offsets, step) }
 
 pub fn Survey.new(offsets: [F64], range: PitchRange) -> Survey {
+  require search.is_searchable(offsets, range)
+
+  claim identical(result.offsets, offsets)
+
   Survey { offsets, extent: Extent.of(offsets), scan: search.scan(offsets, range) }
+}
+
+pub spec fn is_passed_over(offsets: [F64], pitch: F64, best: Candidate, ceiling: F64) -> Bool {
+  has_floor(offsets, pitch, best.squares) or has_floor(offsets, pitch, ceiling)
 }
 
 // Returns the best pitch in the zone. If none scores under the ceiling, it may return any of them.
 pub fn Survey.best_in(self, zone: PitchRange, ceiling: F64) -> Candidate {
+  claim zone.has(result.pitch) and is_scored(@offsets, result)
+
+  // No pitch is passed over, unless a floor shows that it's no better, or not under the ceiling.
+  claim every pitch: Length {
+    if zone.has(pitch) { is_passed_over(@offsets, pitch, result, ceiling) }
+  }
+
   var wide = search.score(@offsets, zone.high), best = wide
   for narrow in @scan[@scan.partition_point(step => step.pitch >= zone.high)..] {
+    invariant zone.has(wide.pitch) and is_scored(@offsets, wide)
+    invariant zone.has(best.pitch) and is_scored(@offsets, best)
+    invariant every pitch: Length {
+      if wide.pitch < pitch <= zone.high { is_passed_over(@offsets, pitch, best, ceiling) }
+    }
+
     if not (zone.low < narrow.pitch <= wide.pitch) { break }
     best = @improve(best, Gap { narrow, wide }, ceiling)
     wide = narrow
@@ -27,6 +51,15 @@ pub fn Survey.best_in(self, zone: PitchRange, ceiling: F64) -> Candidate {
 // Tries the pitch where the gap's floor is lowest, and then the gaps on each side of that, until
 // the floors leave no room for anything better.
 fn Survey.improve(self, so_far: Candidate, gap: Gap, ceiling: F64) -> Candidate {
+  proved require is_scored(@offsets, gap.narrow) and is_scored(@offsets, gap.wide)
+  proved require is_scored(@offsets, so_far) and gap.narrow.pitch <= gap.wide.pitch
+
+  claim is_scored(@offsets, result) and result.squares <= so_far.squares
+  claim identical(result, so_far) or gap.has(result.pitch)
+  claim every pitch: Length {
+    if gap.has(pitch) { is_passed_over(@offsets, pitch, result, ceiling) }
+  }
+
   best = better(better(so_far, gap.wide), gap.narrow)
   floor = gap.floor(@extent)
   if floor.squares >= best.squares or floor.squares >= ceiling { return best }

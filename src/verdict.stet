@@ -58,6 +58,19 @@ pub fn Edge.is_rival(self, best: Candidate, other: Candidate) -> Bool {
 // Divides the pitches that are distinct from `best` into a zone for each whole number of holes more
 // or fewer along the edge, widest first. Neighbors share their border.
 pub fn Edge.rival_zones(self, best: Candidate, range: PitchRange) -> List<PitchRange> {
+  claim every zone in result { range.has(zone.low) and range.has(zone.high) }
+  claim every pitch: Length {
+    if range.has(pitch) and @is_distinct(best, pitch) {
+      any zone in result { zone.has(pitch) }
+    }
+  }
+
+  claim every zone in result {
+    every pitch: Length {
+      if zone.has(pitch) { @is_distinct(best, pitch) }
+    }
+  }
+
   wider = @border(best, -1)
   narrower = @border(best, 0)
   var zones = List<PitchRange>()
@@ -73,8 +86,23 @@ pub fn Edge.rival_zones(self, best: Candidate, range: PitchRange) -> List<PitchR
 }
 
 fn Edge.cut_at_borders(self, best: Candidate, side: PitchRange) -> List<PitchRange> {
+  claim every zone in result { side.has(zone.low) and side.has(zone.high) }
+  claim every pitch: Length {
+    if side.has(pitch) {
+      any zone in result { zone.has(pitch) }
+    }
+  }
+
   var zones = List<PitchRange>(), high = side.high
   for extra in @extra_holes(best, side.high) - 1..@extra_holes(best, side.low) + 1 {
+    invariant side.has(high)
+    invariant every zone in zones { side.has(zone.low) and side.has(zone.high) }
+    invariant every pitch: Length {
+      if high < pitch <= side.high {
+        any zone in zones { zone.has(pitch) }
+      }
+    }
+
     low = @border(best, extra)
     if side.low < low < high {
       zones.push(PitchRange { low, high })
