@@ -1,14 +1,16 @@
 // The whole estimate, from positions on the ruler to a pitch or a tie.
 import ./circle { Hole }
+import ./gap { has_floor }
 import ./ruler { Position }
-import ./search { Candidate, Length, PitchRange }
-import ./survey { Survey }
+import ./search { Candidate, Length, PitchRange, Squares, is_scored }
+import ./survey { Survey, is_passed_over }
 import ./verdict { Edge }
 
 const gauge_length = 20.0  // A gauge counts the holes in two centimeters.
 
 pub data Fit {
   pitch: Length,
+  squares: Squares,
   holes: List<Hole>,  // in order along the edge
   chi_square: F64,
   is_within_noise: Bool,
@@ -38,10 +40,47 @@ pub fn Fit.gauge_error(self, uncertainty: Length) -> F64 {
   @gauge() * @pitch_error(uncertainty) / @pitch
 }
 
+spec fn Fit.candidate(self) -> Candidate { Candidate { pitch: @pitch, squares: @squares } }
+
+// Whether the residuals and the chi-square are the ones that these holes have at the fit's pitch.
+spec fn Fit.is_of(self, offsets: [F64], edge: Edge) -> Bool {
+  is_scored(offsets, @candidate())
+    and identical(@holes, circle.wrap(offsets, @pitch))
+    and identical(@chi_square, edge.chi_square(@candidate()))
+    and @is_within_noise == edge.fits(@candidate())
+}
+
+// Whether no pitch in the range scores better.
+spec fn is_best(offsets: [F64], range: PitchRange, best: Candidate) -> Bool {
+  every pitch: Length {
+    if range.has(pitch) { has_floor(offsets, pitch, best.squares) }
+  }
+}
+
+// Whether no distinct pitch in the range fits as well.
+spec fn has_no_rival(offsets: [F64], edge: Edge, range: PitchRange, best: Candidate) -> Bool {
+  every pitch: Length {
+    if range.has(pitch) and edge.is_distinct(best, pitch) {
+      has_floor(offsets, pitch, edge.ceiling(best))
+    }
+  }
+}
+
 pub fn estimate(positions: [Position], uncertainty: Length, range: PitchRange) -> Estimate {
-  claim if result is :chosen(fit) { range.has(fit.pitch) }
+  spec measured = ruler.offsets(positions)
+
+  // A pitch is chosen only if it's the best in the whole range, and has no rival there.
+  claim if result is :chosen(fit) {
+    range.has(fit.pitch)
+      and fit.is_of(measured, Edge.of(measured, uncertainty))
+      and is_best(measured, range, fit.candidate())
+      and has_no_rival(measured, Edge.of(measured, uncertainty), range, fit.candidate())
+  }
+
   claim if result is :tied(fits) {
-    fits.size >= 2 and every fit in fits { range.has(fit.pitch) }
+    fits.size >= 2 and every fit in fits {
+      range.has(fit.pitch) and fit.is_of(measured, Edge.of(measured, uncertainty))
+    }
   }
 
   offsets = ruler.offsets(positions)
@@ -52,17 +91,40 @@ pub fn estimate(positions: [Position], uncertainty: Length, range: PitchRange) -
   best = survey.best_in(range, F64.infinity())
   if is_one_hole(offsets, best) { return :unusable(:one_hole) }
 
-  edge = Edge { hole_count: offsets.size, span: search.span(offsets), uncertainty }
-  ceiling = edge.ceiling(best)
-  challengers = edge.rival_zones(best, range).map(zone => survey.best_in(zone, ceiling))
-  match verdict.decide(edge, best, challengers) {
+  edge = Edge.of(offsets, uncertainty)
+  match verdict.decide(edge, best, find_challengers(survey, edge, range, best)) {
     :chosen(_) => :chosen(describe(offsets, edge, best))
     :tied(_, rivals) => {
-      prove every rival in rivals { range.has(rival.pitch) }
+      prove every rival in rivals { range.has(rival.pitch) and is_scored(offsets, rival) }
       widest_first = (rivals + [best]).sorted_by(candidate => -candidate.pitch)
       :tied(widest_first.map(candidate => describe(offsets, edge, candidate)))
     }
   }
+}
+
+// Returns the best pitch of each rival zone.
+fn find_challengers(
+  survey: Survey,
+  edge: Edge,
+  range: PitchRange,
+  best: Candidate,
+) -> List<Candidate> {
+  claim every other in result {
+    range.has(other.pitch)
+      and is_scored(survey.offsets, other)
+      and edge.is_distinct(best, other.pitch)
+  }
+
+  claim every pitch: Length {
+    if range.has(pitch) and edge.is_distinct(best, pitch) {
+      any other in result {
+        is_passed_over(survey.offsets, pitch, other, edge.ceiling(best))
+      }
+    }
+  }
+
+  ceiling = edge.ceiling(best)
+  edge.rival_zones(best, range).map(zone => survey.best_in(zone, ceiling))
 }
 
 fn is_one_hole(offsets: [F64], candidate: Candidate) -> Bool {
@@ -70,10 +132,12 @@ fn is_one_hole(offsets: [F64], candidate: Candidate) -> Bool {
 }
 
 fn describe(offsets: [F64], edge: Edge, candidate: Candidate) -> Fit {
-  claim identical(result.pitch, candidate.pitch)
+  claim identical(result.candidate(), candidate)
+  claim if is_scored(offsets, candidate) { result.is_of(offsets, edge) }
 
   Fit {
     pitch: candidate.pitch,
+    squares: candidate.squares,
     holes: circle.wrap(offsets, candidate.pitch),
     chi_square: edge.chi_square(candidate),
     is_within_noise: edge.fits(candidate),

@@ -1,6 +1,6 @@
 // Decides whether the best candidate stands alone, or ties with a distinct pitch.
 import ./circle
-import ./search { Candidate, Length, PitchRange }
+import ./search { Candidate, Length, PitchRange, Squares }
 
 // A chi-square that's within this of the best one is less than three standard deviations worse.
 pub const tie_margin = 9.0
@@ -9,6 +9,10 @@ pub const tie_margin = 9.0
 pub data Edge { hole_count: Int, span: F64, uncertainty: Length }
 
 pub type Verdict = chosen(Candidate) | tied(best: Candidate, rivals: List<Candidate>)
+
+pub fn Edge.of(offsets: [F64], uncertainty: Length) -> Edge {
+  Edge { hole_count: offsets.size, span: search.span(offsets), uncertainty }
+}
 
 pub fn Edge.chi_square(self, candidate: Candidate) -> F64 {
   candidate.squares / (@uncertainty * @uncertainty)
@@ -32,7 +36,7 @@ pub fn Edge.fits(self, candidate: Candidate) -> Bool { @chi_square(candidate) <=
 // The margin alone wouldn't do. Residuals can't exceed half a pitch, so on a noisy edge a small
 // pitch can beat the true one by any margin, just by being small. And at a very fine uncertainty,
 // rounding can outweigh the margin, so there's room for it in both scores and in the search.
-pub fn Edge.ceiling(self, best: Candidate) -> F64 {
+pub fn Edge.ceiling(self, best: Candidate) -> Squares {
   variance = @uncertainty * @uncertainty
   squares = max(@noise_limit() * variance, best.squares + tie_margin * variance)
   squares + 4.0 * circle.rounding(@hole_count, @span, squares)
