@@ -1,10 +1,11 @@
 // The whole estimate, from positions on the ruler to a pitch or a tie.
 import ./circle { Hole }
+import ./contest { Contest }
 import ./gap { has_floor }
 import ./ruler { Position }
 import ./search { Candidate, Length, PitchRange, Squares, is_scored }
-import ./survey { Survey, is_passed_over }
-import ./verdict { Edge }
+import ./survey { Survey }
+import ./verdict { Edge, is_among }
 
 const gauge_length = 20.0  // A gauge counts the holes in two centimeters.
 
@@ -50,20 +51,18 @@ spec fn Fit.is_of(self, offsets: [F64], edge: Edge) -> Bool {
     and @is_within_noise == edge.fits(@candidate())
 }
 
-// Whether no pitch in the range scores better.
+// Whether `best` is in the range, and no other pitch there scores better.
 spec fn is_best(offsets: [F64], range: PitchRange, best: Candidate) -> Bool {
-  every pitch: Length {
+  range.has(best.pitch) and is_scored(offsets, best) and every pitch: Length {
     if range.has(pitch) { has_floor(offsets, pitch, best.squares) }
   }
 }
 
-// Whether no distinct pitch in the range fits as well.
-spec fn has_no_rival(offsets: [F64], edge: Edge, range: PitchRange, best: Candidate) -> Bool {
-  every pitch: Length {
-    if range.has(pitch) and edge.is_distinct(best, pitch) {
-      has_floor(offsets, pitch, edge.ceiling(best))
-    }
-  }
+// Whether `shown` is the best pitch and its rivals, with none left out.
+spec fn is_whole_tie(offsets: [F64], contest: Contest, shown: [Candidate]) -> Bool {
+  is_best(offsets, contest.range, contest.best)
+    and contest.is_real_tie(shown)
+    and contest.has_every_rival(offsets, shown)
 }
 
 pub fn estimate(positions: [Position], uncertainty: Length, range: PitchRange) -> Estimate {
@@ -71,15 +70,30 @@ pub fn estimate(positions: [Position], uncertainty: Length, range: PitchRange) -
 
   // A pitch is chosen only if it's the best in the whole range, and has no rival there.
   claim if result is :chosen(fit) {
-    range.has(fit.pitch)
-      and fit.is_of(measured, Edge.of(measured, uncertainty))
+    edge = Edge.of(measured, uncertainty)
+    fit.is_of(measured, edge)
       and is_best(measured, range, fit.candidate())
-      and has_no_rival(measured, Edge.of(measured, uncertainty), range, fit.candidate())
+      and Contest { edge, range, best: fit.candidate() }.has_no_rival(measured)
   }
 
   claim if result is :tied(fits) {
     fits.size >= 2 and every fit in fits {
       range.has(fit.pitch) and fit.is_of(measured, Edge.of(measured, uncertainty))
+    }
+  }
+
+  claim if result is :tied(fits) {
+    edge = Edge.of(measured, uncertainty)
+    shown = fits.map(fit => fit.candidate())
+    any best in shown { is_whole_tie(measured, Contest { edge, range, best }, shown) }
+  }
+
+  // Positions are refused only for the reason that's given.
+  claim (result is :unusable(:too_few_holes)) == (positions.size < 2)
+  claim if result is :unusable(:too_long) { not search.is_searchable(measured, range) }
+  claim if result is :unusable(:one_hole) {
+    any best: Candidate {
+      is_best(measured, range, best) and is_one_hole(measured, best)
     }
   }
 
@@ -89,46 +103,61 @@ pub fn estimate(positions: [Position], uncertainty: Length, range: PitchRange) -
 
   survey = Survey(offsets, range)
   best = survey.best_in(range, F64.infinity())
+  prove is_best(offsets, range, best)
   if is_one_hole(offsets, best) { return :unusable(:one_hole) }
 
   edge = Edge.of(offsets, uncertainty)
-  match verdict.decide(edge, best, find_challengers(survey, edge, range, best)) {
+  contest = Contest { edge, range, best }
+  match contest.judge(survey) {
     :chosen(_) => :chosen(describe(offsets, edge, best))
     :tied(_, rivals) => {
-      prove every rival in rivals { range.has(rival.pitch) and is_scored(offsets, rival) }
-      widest_first = (rivals + [best]).sorted_by(candidate => -candidate.pitch)
-      :tied(widest_first.map(candidate => describe(offsets, edge, candidate)))
+      spec found = rivals
+      fits = describe_all(offsets, edge, rivals + [best])
+      proof order_keeps_a_tie_whole(offsets, contest, found, fits.map(fit => fit.candidate()))
+      :tied(fits)
     }
   }
 }
 
-// Returns the best pitch of each rival zone.
-fn find_challengers(
-  survey: Survey,
-  edge: Edge,
-  range: PitchRange,
-  best: Candidate,
-) -> List<Candidate> {
-  claim every other in result {
-    range.has(other.pitch)
-      and is_scored(survey.offsets, other)
-      and edge.is_distinct(best, other.pitch)
+proof fn order_keeps_a_tie_whole(
+  offsets: [F64],
+  contest: Contest,
+  rivals: [Candidate],
+  shown: [Candidate],
+) {
+  require is_whole_tie(offsets, contest, rivals)
+  require every other in shown { is_among(other, rivals + [contest.best]) }
+  require every other in rivals + [contest.best] { is_among(other, shown) }
+
+  claim any best in shown {
+    is_whole_tie(offsets, Contest { edge: contest.edge, range: contest.range, best }, shown)
   }
 
-  claim every pitch: Length {
-    if range.has(pitch) and edge.is_distinct(best, pitch) {
-      any other in result {
-        is_passed_over(survey.offsets, pitch, other, edge.ceiling(best))
-      }
-    }
-  }
-
-  ceiling = edge.ceiling(best)
-  edge.rival_zones(best, range).map(zone => survey.best_in(zone, ceiling))
+  prove every other in rivals { is_among(other, shown) }
+  prove is_among(contest.best, shown)
+  prove contest.is_real_tie(shown)
+  prove contest.has_every_rival(offsets, shown)
 }
 
 fn is_one_hole(offsets: [F64], candidate: Candidate) -> Bool {
   circle.wrap(offsets, candidate.pitch).all(hole => hole.place == 0)
+}
+
+// The widest pitch comes first.
+fn describe_all(offsets: [F64], edge: Edge, candidates: [Candidate]) -> List<Fit> {
+  proved require every candidate in candidates { is_scored(offsets, candidate) }
+
+  claim result.size == candidates.size
+  claim every fit in result {
+    fit.is_of(offsets, edge) and is_among(fit.candidate(), candidates)
+  }
+
+  claim every candidate in candidates {
+    any fit in result { identical(fit.candidate(), candidate) }
+  }
+
+  widest_first = candidates.sorted_by(candidate => -candidate.pitch)
+  widest_first.map(candidate => describe(offsets, edge, candidate))
 }
 
 fn describe(offsets: [F64], edge: Edge, candidate: Candidate) -> Fit {

@@ -123,7 +123,7 @@ fn Edge.extra_holes(self, best: Candidate, pitch: Length) -> Int {
   (@span / pitch - @span / best.pitch).round().to_int() else panic("the edge is searchable")
 }
 
-spec fn is_among(one: Candidate, candidates: [Candidate]) -> Bool {
+pub spec fn is_among(one: Candidate, candidates: [Candidate]) -> Bool {
   any candidate in candidates { identical(candidate, one) }
 }
 
@@ -139,6 +139,13 @@ pub fn decide(edge: Edge, best: Candidate, challengers: [Candidate]) -> Verdict 
     identical(first, best)
       and not rivals.is_empty()
       and every rival in rivals { is_among(rival, challengers) and edge.is_rival(best, rival) }
+  }
+
+  // No rival is dropped.
+  claim if result is :tied(_, rivals) {
+    every other in challengers {
+      if edge.is_rival(best, other) { rivals.has(other) }
+    }
   }
 
   var rivals = List<Candidate>()

@@ -1,0 +1,73 @@
+// Sets the best pitch against all the others in the range.
+//
+// The claims here are about every pitch, and not just those that were tried. They say that a pitch
+// is ruled out when it has a floor (`has_floor`). That scores stay above their floors is only
+// tested.
+import ./gap { has_floor }
+import ./search { Candidate, Length, PitchRange, is_scored }
+import ./survey { Survey, is_passed_over }
+import ./verdict { Edge, Verdict }
+
+pub data Contest { edge: Edge, range: PitchRange, best: Candidate }
+
+// Whether every distinct pitch in the range is ruled out.
+pub spec fn Contest.has_no_rival(self, offsets: [F64]) -> Bool {
+  every pitch: Length {
+    if @is_contender(pitch) { has_floor(offsets, pitch, @edge.ceiling(@best)) }
+  }
+}
+
+// Whether every distinct pitch in the range is ruled out, or has one of `shown` to stand for it.
+pub spec fn Contest.has_every_rival(self, offsets: [F64], shown: [Candidate]) -> Bool {
+  every pitch: Length {
+    if @is_contender(pitch) {
+      has_floor(offsets, pitch, @edge.ceiling(@best))
+        or any other in shown { @stands_for(offsets, other, pitch) }
+    }
+  }
+}
+
+// Whether `shown` has a rival to the best, and nothing but the best and its rivals.
+pub spec fn Contest.is_real_tie(self, shown: [Candidate]) -> Bool {
+  (any other in shown { @edge.is_rival(@best, other) })
+    and every other in shown { identical(other, @best) or @edge.is_rival(@best, other) }
+}
+
+spec fn Contest.is_contender(self, pitch: Length) -> Bool {
+  @range.has(pitch) and @edge.is_distinct(@best, pitch)
+}
+
+// Whether `other` is in the same zone as `pitch`, and is no worse unless `pitch` is ruled out.
+spec fn Contest.stands_for(self, offsets: [F64], other: Candidate, pitch: Length) -> Bool {
+  (any zone in @edge.rival_zones(@best, @range) { zone.has(pitch) and zone.has(other.pitch) })
+    and is_passed_over(offsets, pitch, other, @edge.ceiling(@best))
+}
+
+pub fn Contest.judge(self, survey: Survey) -> Verdict {
+  claim if result is :chosen(best) { identical(best, @best) and @has_no_rival(survey.offsets) }
+  claim if result is :tied(best, rivals) {
+    identical(best, @best)
+      and not rivals.is_empty()
+      and @is_real_tie(rivals)
+      and @has_every_rival(survey.offsets, rivals)
+      and every rival in rivals { @range.has(rival.pitch) and is_scored(survey.offsets, rival) }
+  }
+
+  verdict.decide(@edge, @best, @challengers(survey))
+}
+
+// Returns the best pitch of each rival zone.
+fn Contest.challengers(self, survey: Survey) -> List<Candidate> {
+  claim every other in result {
+    @is_contender(other.pitch) and is_scored(survey.offsets, other)
+  }
+
+  claim every pitch: Length {
+    if @is_contender(pitch) {
+      any other in result { @stands_for(survey.offsets, other, pitch) }
+    }
+  }
+
+  ceiling = @edge.ceiling(@best)
+  @edge.rival_zones(@best, @range).map(zone => survey.best_in(zone, ceiling))
+}
