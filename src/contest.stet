@@ -29,8 +29,13 @@ pub spec fn Contest.has_every_rival(self, offsets: [F64], shown: [Candidate]) ->
 
 // Whether `shown` has a rival to the best, and nothing but the best and its rivals.
 pub spec fn Contest.is_real_tie(self, shown: [Candidate]) -> Bool {
-  (any other in shown { @edge.is_rival(@best, other) })
-    and every other in shown { identical(other, @best) or @edge.is_rival(@best, other) }
+  (any other in shown { @is_rival(other) })
+    and every other in shown { identical(other, @best) or @is_rival(other) }
+}
+
+// The half always fits as well, since every ideal hole of a pitch is also one of its half's.
+spec fn Contest.is_rival(self, other: Candidate) -> Bool {
+  @edge.is_rival(@best, other) or other.pitch == @best.pitch / 2.0
 }
 
 spec fn Contest.is_contender(self, pitch: Length) -> Bool {
@@ -45,6 +50,7 @@ spec fn Contest.stands_for(self, offsets: [F64], other: Candidate, pitch: Length
 
 pub fn Contest.judge(self, survey: Survey) -> Verdict {
   claim if result is :chosen(best) { identical(best, @best) and @has_no_rival(survey.offsets) }
+  claim if @range.has(@best.pitch / 2.0) { result is :tied(_, _) }
   claim if result is :tied(best, rivals) {
     identical(best, @best)
       and not rivals.is_empty()
@@ -53,7 +59,24 @@ pub fn Contest.judge(self, survey: Survey) -> Verdict {
       and every rival in rivals { @range.has(rival.pitch) and is_scored(survey.offsets, rival) }
   }
 
-  verdict.decide(@edge, @best, @challengers(survey))
+  match verdict.decide(@edge, @best, @challengers(survey)) {
+    :tied(_, rivals) => {
+      // These steps save the prover a long search.
+      prove @is_rival(rivals[0])
+      prove @has_every_rival(survey.offsets, rivals)
+      :tied(@best, rivals)
+    }
+    // The half's zone should have given a rival. This keeps that rule from resting on floats.
+    :chosen(_) if @range.has(@best.pitch / 2.0) => {
+      rivals: List<Candidate> = [search.score(survey.offsets, @best.pitch / 2.0)]
+
+      // So do these.
+      prove @is_rival(rivals[0])
+      prove @has_no_rival(survey.offsets)
+      :tied(@best, rivals)
+    }
+    :chosen(_) => :chosen(@best)
+  }
 }
 
 // Returns the best pitch of each rival zone.

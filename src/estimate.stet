@@ -76,6 +76,8 @@ pub fn estimate(positions: [Position], uncertainty: Length, range: PitchRange) -
       and Contest { edge, range, best: fit.candidate() }.has_no_rival(measured)
   }
 
+  claim if result is :chosen(fit) { not range.has(fit.pitch / 2.0) }
+
   claim if result is :tied(fits) {
     fits.size >= 2 and every fit in fits {
       range.has(fit.pitch) and fit.is_of(measured, Edge.of(measured, uncertainty))
