@@ -191,3 +191,38 @@ pub proof fn estimate_ignores_the_zero(
 
   ruler.offsets_ignore_the_zero(positions, shifted, shift)
 }
+
+// The positions are whichever holes are left, and `true_pitch` is any pitch in the range.
+pub proof fn missing_holes_never_stretch(
+  positions: [Position],
+  uncertainty: Length,
+  range: PitchRange,
+  true_pitch: Length,
+) {
+  require range.has(true_pitch)
+
+  // Losing all but every second or third hole can't pass for a wider row, however noisy the rest.
+  claim if estimate(positions, uncertainty, range) returns :chosen(fit) {
+    fit.pitch / 2.0 < true_pitch
+  }
+
+  // Nor is it stretched by half a hole along the edge, unless the true pitch scores worse than the
+  // noise can explain.
+  claim if estimate(positions, uncertainty, range) returns :chosen(fit) {
+    offsets = ruler.offsets(positions)
+    edge = Edge.of(offsets, uncertainty)
+    not edge.is_distinct(fit.candidate(), true_pitch)
+      or has_floor(offsets, true_pitch, edge.noise_limit() * (uncertainty * uncertainty))
+  }
+
+  if estimate(positions, uncertainty, range) returns :chosen(fit) {
+    prove fit.pitch / 2.0 <= fit.pitch <= range.high
+    prove fit.pitch / 2.0 < range.low
+    offsets = ruler.offsets(positions)
+    edge = Edge.of(offsets, uncertainty)
+    prove Contest { edge, range, best: fit.candidate() }.has_no_rival(offsets)
+    prove if edge.is_distinct(fit.candidate(), true_pitch) {
+      has_floor(offsets, true_pitch, edge.ceiling(fit.candidate()))
+    }
+  }
+}

@@ -37,21 +37,45 @@ pub fn Edge.fits(self, candidate: Candidate) -> Bool { @chi_square(candidate) <=
 // pitch can beat the true one by any margin, just by being small. And at a very fine uncertainty,
 // rounding can outweigh the margin, so there's room for it in both scores and in the search.
 pub fn Edge.ceiling(self, best: Candidate) -> Squares {
+  // What the noise explains always ties, and so does what's within 9 of the best chi-square.
+  claim result >= @noise_limit() * (@uncertainty * @uncertainty)
+  claim result >= best.squares + 9.0 * (@uncertainty * @uncertainty)
+
   variance = @uncertainty * @uncertainty
   squares = max(@noise_limit() * variance, best.squares + tie_margin * variance)
-  squares + 4.0 * circle.rounding(@hole_count, @span, squares)
+  room: Squares = 4.0 * circle.rounding(@hole_count, @span, squares)
+  squares + room
 }
 
 // Returns the pitch that puts `extra` and a half more holes along the edge than `best` does.
 fn Edge.border(self, best: Candidate, extra: Int) -> F64 {
   holes = @span / best.pitch + (F64(extra) + 0.5)
-  if holes > 0.0 { @span / holes } else { F64.infinity() }
+  if holes >= 1e-20 { @span / holes } else { F64.infinity() }
 }
 
 // Whether `pitch` puts at least half a hole more or fewer along the edge than `best` does. If not,
 // it's the same pitch, measured a little differently.
-pub fn Edge.is_distinct(self, best: Candidate, pitch: F64) -> Bool {
+pub fn Edge.is_distinct(self, best: Candidate, pitch: Length) -> Bool {
+  claim if 1e-20 <= @span <= 1e12 and @span / best.pitch <= 100_001.0 {
+    extra = (@span / pitch - @span / best.pitch).abs()
+    if result { extra >= 0.499999 } else { extra <= 0.500001 }
+  }
+
+  spec holes = @span / best.pitch
+  proof division_turns_order_around(@span, holes + 0.5, pitch)
+  proof division_turns_order_around(@span, holes + -0.5, pitch)
+  prove @border(best, 0) == @span / (holes + 0.5) or not (1e-20 <= @span <= 1e12)
   pitch <= @border(best, 0) or pitch >= @border(best, -1)
+}
+
+proof fn division_turns_order_around(span: F64, holes: F64, pitch: Length) {
+  claim if 1e-20 <= span <= 1e12 and 1e-20 <= holes <= 100_002.0 and pitch <= span / holes {
+    span / pitch >= holes - 1e-9
+  }
+
+  claim if 1e-20 <= span <= 1e12 and 1e-20 <= holes <= 100_002.0 and pitch >= span / holes {
+    span / pitch <= holes + 1e-9
+  }
 }
 
 // Whether `other` is a distinct pitch whose residuals can't be told apart from those of `best`.
