@@ -1,0 +1,109 @@
+// Tries badly damaged edges, at every scale and uncertainty that's allowed. Their errors are
+// normal, so about a third are larger than the uncertainty.
+import math
+import random
+import ./estimate { Estimate, Fit, estimate }
+import ./ruler { Position }
+import ./search { Length, PitchRange }
+import ./verdict { Edge }
+
+type Damage = scattered | every_second | every_third | long_tear | all_but_the_ends
+
+// The first and last holes always survive, so the edge is `length` pitches long.
+fn Damage.spares(self, edit rng: random.Rng, place: Int, length: Int) -> Bool {
+  place == 0 or place == length or match self {
+    :scattered => rng.chance(0.4)
+    :every_second => place % 2 == 0
+    :every_third => place % 3 == 0
+    :long_tear => place <= 2 or place >= length - 1
+    :all_but_the_ends => false
+  }
+}
+
+data Sample { pitch: Length, uncertainty: Length, places: List<Int>, errors: List<F64> }
+
+// The uncertainty is from a millionth of the pitch to a quarter, and is most often large.
+fn Sample.random(edit rng: random.Rng, damage: Damage) -> Sample {
+  pitch = (10.0).pow(8.0 * rng.float() - 3.0)
+  uncertainty = max(pitch / 4.0 * (10.0).pow(-5.5 * rng.float().powi(3)), 0.000001)
+  length = 6 * rng.between(1, 6)
+  var places = List<Int>()
+  for place in 0..=length {
+    if damage.spares(edit rng, place, length) { places.push(place) }
+  }
+
+  Sample { pitch, uncertainty, places, errors: places.map(_ => uncertainty * rng.normal()) }
+}
+
+fn Sample.points(self) -> List<F64> {
+  List.filled_by(@places.size, i => F64(@places[i]) * @pitch + @errors[i]).sorted()
+}
+
+fn Sample.span(self) -> F64 { search.span(@points()) }
+
+fn Sample.estimate(self, low: F64, high: F64) -> Estimate {
+  positions = ruler.parse_positions(@points().map(point => point.to_fixed(20)).join(" "))
+  estimate(positions, @uncertainty, PitchRange { low: low * @pitch, high: high * @pitch })
+}
+
+// Whether the errors are ones that the uncertainty explains, as they are on nearly every edge.
+fn Sample.is_within_noise(self) -> Bool {
+  mean = math.sum(@errors) / F64(@errors.size)
+  chi_square = math.sum_of(@errors, error => ((error - mean) / @uncertainty).powi(2))
+  chi_square <= Edge.of(@points(), @uncertainty).noise_limit()
+}
+
+// Returns how many more holes `pitch` puts along the edge than the fit does.
+fn Sample.holes_lost(self, fit: Fit, pitch: F64) -> F64 { @span() / pitch - @span() / fit.pitch }
+
+test "no damage hides the true pitch, at any uncertainty" (seed: u32, damage: Damage) {
+  var rng = random.new(seed)
+  sample = Sample.random(edit rng, damage)
+  if not sample.is_within_noise() { return }
+
+  match sample.estimate(1.0 - 0.45 * rng.float(), 1.0 + 2.5 * rng.float().powi(3)) {
+    :chosen(fit) => expect sample.holes_lost(fit, sample.pitch).abs() < 0.5 and fit.is_within_noise
+    :tied(fits) => expect fits.any(fit => {
+      sample.holes_lost(fit, sample.pitch).abs() <= 1.000001 and fit.is_within_noise
+    })
+    :unusable(problem) => panic("the edge was refused: {problem.message}")
+  }
+}
+
+// This leaves out no edge for its errors. The test for a tie allows about one miss in 1,000.
+test "damage neither stretches nor shrinks the pitches that are chosen" {
+  damage = each(Damage.all)
+  var rng = random.new(Int(damage)), chosen = 0, misses = 0, deviations = 0.0
+  for _ in 0..400 {
+    sample = Sample.random(edit rng, damage)
+
+    // The range has to leave out the pitches that fit exactly as well: 3/4 of the true one if every
+    // third hole is left, and the next count of holes if only the ends are.
+    reach = if damage is :all_but_the_ends { 0.02 } else { 0.2 }
+    :chosen(fit) = sample.estimate(1.0 - reach, 1.0 + reach) else continue
+    chosen += 1
+    deviations += (fit.pitch - sample.pitch) / fit.pitch_error(sample.uncertainty)
+    if sample.holes_lost(fit, sample.pitch).abs() >= 0.5 { misses += 1 }
+  }
+
+  expect chosen >= 100 and misses == 0
+  expect deviations.abs() <= 3.0 * F64(chosen).sqrt()
+}
+
+// The errors may be far larger than the uncertainty that's given, and then only the margin ties.
+test "a pitch and its half are both shown, however well they fit" (seed: u32, damage: Damage) {
+  var rng = random.new(seed)
+  drawn = Sample.random(edit rng, damage)
+  sample = Sample {
+    ..drawn,
+    uncertainty: if rng.chance(0.5) { 0.000001 } else { drawn.uncertainty },
+    errors: drawn.places.map(_ => drawn.pitch * 0.01 * rng.float()),
+  }
+
+  :tied(fits) = sample.estimate(0.49, 1.01) else panic("there's no tie")
+  is_shown_twice = fits.any(whole => fits.any(half => {
+    half.pitch.is_near(whole.pitch / 2.0, sample.pitch * 1e-7)
+  }))
+
+  expect is_shown_twice
+}
