@@ -44,6 +44,35 @@ fn print(text: Str, exit: Exit) -> u8 {
 }
 
 fn main() -> u8 {
+  // The estimate gets all the positions that were read, with the options that were given.
+  claim before estimate.estimate(given, uncertainty, within) {
+    (any read_positions(_) returned all_read { identical(all_read, given) })
+      and any cli.read<Options>(_, _, _, _, _) returned asked {
+        uncertainty == asked.uncertainty
+          and within.low == asked.min_pitch
+          and within.high == asked.max_pitch
+      }
+  }
+
+  // The report is given the estimate's own verdict, with all of its pitches.
+  claim before Report.chosen(_, shown) {
+    any estimate.estimate(_, _, _) returned found {
+      found is :chosen(fit) and identical(fit, shown)
+    }
+  }
+
+  claim before Report.tied(_, shown) {
+    any estimate.estimate(_, _, _) returned found {
+      found is :tied(fits) and identical(fits, shown)
+    }
+  }
+
+  claim before print(text, exit) {
+    (exit is :tied and any Report.tied(_, _) returned report { report == text })
+      or (exit is :chosen | :poor_fit
+        and any Report.chosen(_, _) returned report { report == text })
+  }
+
   options = cli.read<Options>("perfgauge") catch e { return cli.report(e) }
   positions = read_positions(options.file?.path()) catch e {
     return match e {
