@@ -38,3 +38,10 @@ test "a distant zero costs no precision" {
 test "no text makes the reader panic" (text: Text) {
   _ = read_offsets(text) catch BadPosition(_) { [] }
 }
+
+test "a position reads back as it was written" (position: Position) {
+  digits = "{position.abs()}".pad_start(21, '0')
+  sign = if position < 0 { "-" } else { "" }
+  point = digits.size - 20
+  expect parse_position("{sign}{digits[..point]}.{digits[point..]}") == position
+}

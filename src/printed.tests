@@ -1,0 +1,80 @@
+// Runs the real main on generated edges, and checks the numbers that it prints against each other.
+import random
+import server/scenarios { run_command }
+import ./main
+
+// Holes about 1.6 mm apart and in no order, in micrometers. Some are missing, or measured twice.
+fn shuffled_edge(edit rng: random.Rng) -> List<Int> {
+  pitch = rng.between(1450, 1750)
+  places = [0, 9] + List.filled_by(rng.below(8), _ => rng.below(10))
+  var edge = places.map(place => place * pitch + rng.between(-60, 60))
+  rng.shuffle(edit edge)
+  edge
+}
+
+fn in_millimeters(micrometers: Int) -> Text {
+  sign = if micrometers < 0 { "-" } else { "" }
+  "{sign}{micrometers.abs() / 1000}.{(micrometers.abs() % 1000).zero_pad(3)}"
+}
+
+// The report's numbers: a row for each pitch that's shown, and one for each position.
+data Printed { exit_code: Int, summary: Text, pitches: List<F64>, rows: List<List<F64>> }
+
+fn numbers(line: Str) -> List<F64> { line.words().filter_map(word => word.to_float()) }
+
+fn run_on(edge: [Int], min_pitch: Str) -> Printed {
+  input = edge.map(in_millimeters).join(" ")
+  result = run_command("-u 0.03 --min-pitch {min_pitch} --max-pitch 2.2", input: input)
+  (summary, some(table)) = result.stdout.cut_text("Position") else panic("there are no residuals")
+  pitch_lines =
+    summary.trim_end().lines().filter(line => line.starts_with("Pitch  ") or line.starts_with(" "))
+  Printed {
+    exit_code: result.exit_code,
+    summary: summary.trim_end(),  // Longer positions would pad the heading that follows.
+    pitches: pitch_lines.map(line => numbers(line)[0]),
+    rows: table.lines()[1..].map(numbers),
+  }
+}
+
+test "each position, less its residual, is its hole's ideal place" (seed: u32, has_half: Bool)
+    with scenarios {
+  var rng = random.new(seed)
+  edge = shuffled_edge(edit rng)
+  scenarios.run(main.main, autostart: false, () => {
+    printed = run_on(edge, if has_half { "0.7" } else { "1.2" })
+    expect printed.rows.map(row => row[0]) == edge.sorted().map(at => F64(at) / 1000.0)
+    expect (printed.exit_code == 1) == (printed.pitches.size >= 2)
+    expect printed.pitches.size >= if has_half { 2 } else { 1 }
+    for column, pitch in printed.pitches.first_items(4) {
+      first_ideal = printed.rows[0][0] - printed.rows[0][2 * column + 2]
+      var total = 0.0
+      for row in printed.rows {
+        (steps, residual) = (row[2 * column + 1] - 1.0, row[2 * column + 2])
+
+        // Each number that's printed is within 0.00005 of the real one.
+        expect (row[0] - residual).is_near(first_ideal + steps * pitch, 0.00005 * (steps + 2.001))
+        total += residual
+      }
+
+      expect total.abs() <= 0.00005001 * F64(edge.size)  // The ideal row is centered on the holes.
+    }
+  })
+}
+
+type Zero = Int where -999_999_999_000_000 <= it <= 999_999_999_000_000  // in micrometers
+
+test "the ruler's zero changes nothing that's printed but the positions" (
+  seed: u32,
+  zero: Zero,
+  has_half: Bool,
+) with scenarios {
+  var rng = random.new(seed)
+  edge = shuffled_edge(edit rng)
+  min_pitch = if has_half { "0.7" } else { "1.2" }
+  scenarios.run(main.main, autostart: false, () => {
+    before = run_on(edge, min_pitch)
+    after = run_on(edge.map(at => at - zero), min_pitch)
+    expect after.exit_code == before.exit_code and after.summary == before.summary
+    expect after.rows.map(row => copy row[1..]) == before.rows.map(row => copy row[1..])
+  })
+}
