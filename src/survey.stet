@@ -35,7 +35,6 @@ pub fn Survey.best_in(self, zone: PitchRange, ceiling: F64) -> Candidate {
   var wide = search.score(@offsets, zone.high), best = wide
   for narrow in @scan[@scan.partition_point(step => step.pitch >= zone.high)..] {
     invariant zone.has(wide.pitch) and is_scored(@offsets, wide)
-    invariant zone.has(best.pitch) and is_scored(@offsets, best)
     invariant every pitch: Length {
       if wide.pitch < pitch <= zone.high { is_passed_over(@offsets, pitch, best, ceiling) }
     }

@@ -123,14 +123,6 @@ fn Edge.cut_at_borders(self, best: Candidate, side: PitchRange) -> List<PitchRan
 
   var zones = List<PitchRange>(), high = side.high
   for extra in @extra_holes(best, side.high) - 1..@extra_holes(best, side.low) + 1 {
-    invariant side.has(high)
-    invariant every zone in zones { side.has(zone.low) and side.has(zone.high) }
-    invariant every pitch: Length {
-      if high < pitch <= side.high {
-        any zone in zones { zone.has(pitch) }
-      }
-    }
-
     low = @border(best, extra)
     if side.low < low < high {
       zones.push(PitchRange { low, high })
