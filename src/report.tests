@@ -53,6 +53,22 @@ test "a tie of many lists them all, with residuals for the widest four" {
   expect text.lines().all(line => line.size <= 80)
 }
 
+test "a long tie leaves no pitch out" {
+  text = report_on("0 2 4 6", uncertainty: 0.001, low: 0.099)
+  expect text.contains("20 pitches")
+  for parts in 1..=20 {
+    expect text.contains("\n   {(2.0 / F64(parts)).to_fixed(5)}  ")
+  }
+}
+
+test "each tied pitch has its own figures, and one that fits is enough to need no warning" {
+  // The noise limit is 14.1, so the wider pitch ties by the margin alone.
+  text = report_on("0 1.636 32 33.636", uncertainty: 0.012)
+  expect text.contains("1.6841  11.876       17        0.0241        16.1\n")
+  expect text.contains("1.6001  12.499       18        0.0180         9.0\n")
+  expect not text.contains("Warning")
+}
+
 test "a poor fit gets a warning, whether or not it's tied" {
   stray = "0 1.6 3.2 4.9 6.4 8 9.6"
   expect report_on(stray, uncertainty: 0.01).contains("Warning: poor fit")

@@ -45,3 +45,7 @@ test "a position reads back as it was written" (position: Position) {
   point = digits.size - 20
   expect parse_position("{sign}{digits[..point]}.{digits[point..]}") == position
 }
+
+test "trailing zeros change nothing" {
+  expect parse_position("1.6" + "0".repeat(each(0..20))) == parse_position("1.6")
+}

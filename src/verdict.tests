@@ -9,6 +9,10 @@ test "the noise limit is just above the published 99.9th percentile" {
   expect published <= limit <= published + 0.35
 }
 
+test "a fit is poor from just past the noise limit" {
+  expect edge.fits(at(2.0, 29.7)) and not edge.fits(at(2.0, 29.8))
+}
+
 test "a pitch that the noise explains ties, however much better the best is" {
   best = at(1.0, 0.0)
   expect decide(edge, best, [at(2.0, 29.0)]) == :tied(best, [at(2.0, 29.0)])
@@ -30,6 +34,12 @@ test "each count of holes has one zone, and the best pitch's own count has none"
   zones = edge.rival_zones(at(2.0, 1.0), PitchRange { low: 1.6, high: 2.5 })
   counts = zones.map(zone => ((20.0 / zone.high).round_to(9), (20.0 / zone.low).round_to(9)))
   expect counts == [(8.0, 8.5), (8.5, 9.5), (10.5, 11.5), (11.5, 12.5)]
+}
+
+test "an end of the range that's exactly half a hole away is still tried" {
+  (best, end) = each((2.0, 20.0 / 10.5), (2.0, 20.0 / 9.5))
+  range = PitchRange { low: min(best, end), high: max(best, end) }
+  expect edge.rival_zones(at(best, 1.0), range) == [PitchRange { low: end, high: end }]
 }
 
 test "a rival on the border of two zones is shown once" {
