@@ -7,6 +7,11 @@
 - **What if the true pitch isn't in the range?** Nothing outside the range is tried, so rule 2 needs
   the true pitch to be inside it. If every other hole is lost and only the double is in range, the
   double is reported.
+- **Can "never stretch" hold on every edge?** Not quite, since noise has no bound. A rare edge fits
+  its true pitch worse than the noise limit, and a wider one may then be chosen, though never one
+  that's twice as wide.
+- **Is the side of the best pitch's own dip a distinct pitch?** It's taken to be, from half a hole
+  on, even if it numbers the holes the same way. So a short, noisy edge may tie with a neighbor.
 - **May the input be limited?** The spec gives no limits. These keep the arithmetic exact or finite,
   and the search within memory, and anything past them is refused:
   - A position is a plain decimal, within ±10^12 mm, with at most 20 places.
@@ -22,11 +27,13 @@
 6. The residuals are how far each of my holes really lies from its ideal place.
 
 ## Other rules
-- It takes at least two positions. They're refused if the best fit puts them all on one hole.
+- It takes at least two positions. They're refused if the best fit puts them all on one hole, even
+  if other pitches tie with it.
 - Positions that fall on the same hole count as separate measurements of it.
 - A comma doesn't separate positions, so that a decimal comma is refused and not misread.
 - A tie lists the best pitch, and the best rival for each whole number of holes more or fewer along
-  the edge, widest first. Residuals are shown for the widest four.
+  the edge, widest first. That may be the pitch just where its count begins or ends. Residuals are
+  shown for the widest four.
 - A tie in which nothing fits gets the poor-fit warning, and still exits with 1.
 - A chosen pitch at an end of the range gets a warning, which doesn't change the exit code.
 - Two holes are given one degree of freedom in the test for a tie. The percentile is an

@@ -84,6 +84,7 @@ pub fn estimate(positions: [Position], uncertainty: Length, range: PitchRange) -
     }
   }
 
+  // A tie is the best pitch in the whole range and its rivals, with none left out.
   claim if result is :tied(fits) {
     edge = Edge.of(measured, uncertainty)
     shown = fits.map(fit => fit.candidate())

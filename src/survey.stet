@@ -19,6 +19,7 @@ pub fn Survey.new(offsets: [F64], range: PitchRange) -> Survey {
   Survey { offsets, extent: Extent.of(offsets), scan: search.scan(offsets, range) }
 }
 
+// Whether a floor shows that `pitch` is no better than `best`, or isn't under the ceiling.
 pub spec fn is_passed_over(offsets: [F64], pitch: F64, best: Candidate, ceiling: F64) -> Bool {
   has_floor(offsets, pitch, best.squares) or has_floor(offsets, pitch, ceiling)
 }
@@ -27,7 +28,6 @@ pub spec fn is_passed_over(offsets: [F64], pitch: F64, best: Candidate, ceiling:
 pub fn Survey.best_in(self, zone: PitchRange, ceiling: F64) -> Candidate {
   claim zone.has(result.pitch) and is_scored(@offsets, result)
 
-  // No pitch is passed over, unless a floor shows that it's no better, or not under the ceiling.
   claim every pitch: Length {
     if zone.has(pitch) { is_passed_over(@offsets, pitch, result, ceiling) }
   }

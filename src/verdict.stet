@@ -47,7 +47,8 @@ pub fn Edge.ceiling(self, best: Candidate) -> Squares {
   squares + room
 }
 
-// Returns the pitch that puts `extra` and a half more holes along the edge than `best` does.
+// Returns the pitch that puts `extra` and a half more holes along the edge than `best` does. If
+// that would leave next to no holes, no pitch is wide enough.
 fn Edge.border(self, best: Candidate, extra: Int) -> F64 {
   holes = @span / best.pitch + (F64(extra) + 0.5)
   if holes >= 1e-20 { @span / holes } else { F64.infinity() }
@@ -56,6 +57,7 @@ fn Edge.border(self, best: Candidate, extra: Int) -> F64 {
 // Whether `pitch` puts at least half a hole more or fewer along the edge than `best` does. If not,
 // it's the same pitch, measured a little differently.
 pub fn Edge.is_distinct(self, best: Candidate, pitch: Length) -> Bool {
+  // These bounds cover every edge that can be searched, and that has two different positions.
   claim if 1e-20 <= @span <= 1e12 and @span / best.pitch <= 100_001.0 {
     extra = (@span / pitch - @span / best.pitch).abs()
     if result { extra >= 0.499999 } else { extra <= 0.500001 }
