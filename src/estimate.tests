@@ -65,6 +65,16 @@ test "a stray hole makes a poor fit" {
   expect fit.pitch.is_near(1.6, 1e-9) and not fit.is_within_noise
 }
 
+test "a hole that can be numbered either way ties two pitches, even within half a hole" {
+  // 2.41 is midway between two ideal holes. The chi-squares are 198.3 and 199.7.
+  torn = "0.04 1.59 2.41 6.38 12.69 14.32 17.37 19.08 20.59 22.24 23.83"
+  expect estimate_text(torn, 0.05, usual).pitches() == [1.601, 1.567]
+
+  // The last hole is the 20th or the 21st, and the noise explains either.
+  row = List.filled_by(18, place => (1.6 * F64(place)).to_fixed(1)).join(" ") + " 31.2"
+  expect estimate_text(row, 0.11, usual).pitches() == [1.613, 1.586]
+}
+
 test "positions that show no spacing are refused" {
   expect estimate_text(each("", "4"), 0.02, usual) == :unusable(:too_few_holes)
   expect estimate_text(each("4 4", "4 4.01 4.3"), 0.02, usual) == :unusable(:one_hole)
