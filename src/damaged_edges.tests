@@ -107,3 +107,37 @@ test "a pitch and its half are both shown, however well they fit" (seed: u32, da
 
   expect is_shown_twice
 }
+
+// A tear has moved one hole half a pitch, so it could be either of two ideal holes. The uncertainty
+// is an ordinary one, since at a finer one the two would seldom fit equally well.
+fn Sample.with_stray(edit rng: random.Rng) -> Sample {
+  drawn = Sample.random(edit rng, :scattered)
+  uncertainty = drawn.pitch * (0.01 + 0.06 * rng.float())
+  var errors = drawn.places.map(_ => uncertainty * rng.normal())
+  errors[rng.below(errors.size)] += drawn.pitch / 2.0
+  Sample { ..drawn, uncertainty, errors }
+}
+
+fn Estimate.least_chi_square(self) -> F64 {
+  match self {
+    :chosen(fit) => fit.chi_square
+    :tied(fits) => fits.map(fit => fit.chi_square).min() else panic("a tie has fits")
+    :unusable(problem) => panic("the edge was refused: {problem.message}")
+  }
+}
+
+// This knows nothing of counts of holes. It asks again, with the chosen pitch out of the range.
+test "no pitch far outside a chosen pitch's ± fits as well as it does" (seed: u32) {
+  var rng = random.new(seed)
+  for _ in 0..20 {
+    sample = Sample.with_stray(edit rng)
+    :chosen(fit) = sample.estimate(0.8, 1.2) else continue
+    reach = 6.001 * fit.pitch_error(sample.uncertainty)
+    (below, above) = ((fit.pitch - reach) / sample.pitch, (fit.pitch + reach) / sample.pitch)
+    for (low, high) in [(0.8, below), (above, 1.2)] {
+      if low <= high {
+        expect sample.estimate(low, high).least_chi_square() >= fit.chi_square + 9.0
+      }
+    }
+  }
+}
