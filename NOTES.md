@@ -31,9 +31,9 @@
   if other pitches tie with it.
 - Positions that fall on the same hole count as separate measurements of it.
 - A comma doesn't separate positions, so that a decimal comma is refused and not misread.
-- A tie lists the best pitch, and the best rival for each whole number of holes more or fewer along
-  the edge, widest first. That may be the pitch just where its count begins or ends. Residuals are
-  shown for the widest four.
+- A tie lists the best pitch, the best rival for each whole number of holes more or fewer along the
+  edge, and the best nearer rival on each side, widest first. A rival may be the pitch just where
+  its zone begins or ends. Residuals are shown for the widest four.
 - A tie in which nothing fits gets the poor-fit warning, and still exits with 1.
 - A chosen pitch at an end of the range gets a warning, which doesn't change the exit code.
 - Two holes are given one degree of freedom in the test for a tie. The percentile is an

@@ -3,17 +3,23 @@
 // The claims here are about every pitch, and not just those that were tried. They say that a pitch
 // is ruled out when it has a floor (`has_floor`). That scores stay above their floors is only
 // tested.
+import ./circle
 import ./gap { has_floor }
 import ./search { Candidate, Length, PitchRange, is_scored }
 import ./survey { Survey, is_passed_over }
 import ./verdict { Edge, Verdict }
 
-pub data Contest { edge: Edge, range: PitchRange, best: Candidate }
+pub data Contest { edge: Edge, range: PitchRange, best: Candidate, reach: F64 }
+
+pub fn Contest.of(offsets: [F64], edge: Edge, range: PitchRange, best: Candidate) -> Contest {
+  place_spread = search.place_spread(circle.wrap(offsets, best.pitch))
+  Contest { edge, range, best, reach: edge.reach(best, place_spread) }
+}
 
 // Whether every distinct pitch in the range is ruled out.
 pub spec fn Contest.has_no_rival(self, offsets: [F64]) -> Bool {
   every pitch: Length {
-    if @is_contender(pitch) { has_floor(offsets, pitch, @edge.ceiling(@best)) }
+    if @is_contender(pitch) { has_floor(offsets, pitch, @edge.ceiling(@best, pitch)) }
   }
 }
 
@@ -21,7 +27,7 @@ pub spec fn Contest.has_no_rival(self, offsets: [F64]) -> Bool {
 pub spec fn Contest.has_every_rival(self, offsets: [F64], shown: [Candidate]) -> Bool {
   every pitch: Length {
     if @is_contender(pitch) {
-      has_floor(offsets, pitch, @edge.ceiling(@best))
+      has_floor(offsets, pitch, @edge.ceiling(@best, pitch))
         or any other in shown { @stands_for(offsets, other, pitch) }
     }
   }
@@ -35,20 +41,25 @@ pub spec fn Contest.is_real_tie(self, shown: [Candidate]) -> Bool {
 
 // The half always fits as well, since every ideal hole of a pitch is also one of its half's.
 spec fn Contest.is_rival(self, other: Candidate) -> Bool {
-  @edge.is_rival(@best, other) or other.pitch == @best.pitch / 2.0
+  @edge.is_rival(@best, @reach, other) or other.pitch == @best.pitch / 2.0
 }
 
 spec fn Contest.is_contender(self, pitch: Length) -> Bool {
-  @range.has(pitch) and @edge.is_distinct(@best, pitch)
+  @range.has(pitch) and @edge.is_distinct(@best, @reach, pitch)
 }
 
-// Whether `other` is in the same zone as `pitch`, and is no worse unless `pitch` is ruled out.
+// Whether `other` is in the same zone as `pitch`, is judged no more strictly, and is no worse
+// unless `pitch` is ruled out.
 spec fn Contest.stands_for(self, offsets: [F64], other: Candidate, pitch: Length) -> Bool {
-  (any zone in @edge.rival_zones(@best, @range) { zone.has(pitch) and zone.has(other.pitch) })
-    and is_passed_over(offsets, pitch, other, @edge.ceiling(@best))
+  (any zone in @edge.rival_zones(@best, @reach, @range) {
+    zone.has(pitch) and zone.has(other.pitch)
+  })
+    and @edge.ceiling(@best, pitch) <= @edge.ceiling(@best, other.pitch)
+    and is_passed_over(offsets, pitch, other, @edge.ceiling(@best, pitch))
 }
 
 pub fn Contest.judge(self, survey: Survey) -> Verdict {
+  claim @edge.far_ceiling(@best) returns _
   claim if result is :chosen(best) { identical(best, @best) and @has_no_rival(survey.offsets) }
   claim if @range.has(@best.pitch / 2.0) { result is :tied(_, _) }
   claim if result is :tied(best, rivals) {
@@ -59,24 +70,42 @@ pub fn Contest.judge(self, survey: Survey) -> Verdict {
       and every rival in rivals { @range.has(rival.pitch) and is_scored(survey.offsets, rival) }
   }
 
-  match verdict.decide(@edge, @best, @challengers(survey)) {
+  challengers = @challengers(survey)
+  match verdict.decide(@edge, @best, @reach, challengers) {
     :tied(_, rivals) => {
-      // These steps save the prover a long search.
       prove @is_rival(rivals[0])
-      prove @has_every_rival(survey.offsets, rivals)
+      proof dropping_losers_keeps_every_rival(self, survey.offsets, challengers, rivals)
       :tied(@best, rivals)
     }
     // The half's zone should have given a rival. This keeps that rule from resting on floats.
     :chosen(_) if @range.has(@best.pitch / 2.0) => {
       rivals: List<Candidate> = [search.score(survey.offsets, @best.pitch / 2.0)]
-
-      // So do these.
       prove @is_rival(rivals[0])
+      proof dropping_losers_keeps_every_rival(self, survey.offsets, challengers, [])
       prove @has_no_rival(survey.offsets)
       :tied(@best, rivals)
     }
     :chosen(_) => :chosen(@best)
   }
+}
+
+proof fn dropping_losers_keeps_every_rival(
+  contest: Contest,
+  offsets: [F64],
+  challengers: [Candidate],
+  rivals: [Candidate],
+) {
+  require every pitch: Length {
+    if contest.is_contender(pitch) {
+      any other in challengers { contest.stands_for(offsets, other, pitch) }
+    }
+  }
+
+  require every other in challengers {
+    rivals.has(other) or other.squares >= contest.edge.ceiling(contest.best, other.pitch)
+  }
+
+  claim contest.has_every_rival(offsets, rivals)
 }
 
 // Returns the best pitch of each rival zone.
@@ -91,6 +120,6 @@ fn Contest.challengers(self, survey: Survey) -> List<Candidate> {
     }
   }
 
-  ceiling = @edge.ceiling(@best)
-  @edge.rival_zones(@best, @range).map(zone => survey.best_in(zone, ceiling))
+  ceiling = @edge.far_ceiling(@best)  // This is the higher one, so it serves for every zone.
+  @edge.rival_zones(@best, @reach, @range).map(zone => survey.best_in(zone, ceiling))
 }

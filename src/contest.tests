@@ -5,7 +5,7 @@ const unbeatable = Candidate { pitch: 1.6, squares: 0.0 }
 
 fn judge_from(low: Length) -> Verdict {
   range = PitchRange { low, high: 2.2 }
-  Contest { edge: Edge.of(offsets, 0.001), range, best: unbeatable }.judge(Survey(offsets, range))
+  Contest.of(offsets, Edge.of(offsets, 0.001), range, unbeatable).judge(Survey(offsets, range))
 }
 
 test "a half that's in the range ties, whatever the scores say" {

@@ -141,3 +141,11 @@ test "no pitch far outside a chosen pitch's ± fits as well as it does" (seed: u
     }
   }
 }
+
+// At the finest uncertainty, six standard errors can be less than rounding moves a pitch.
+test "a pitch doesn't tie with itself, however fine the uncertainty" (seed: u32, damage: Damage) {
+  var rng = random.new(seed)
+  drawn = Sample.random(edit rng, damage)
+  errors = drawn.places.map(_ => drawn.pitch * 0.01 * rng.float())
+  expect Sample { ..drawn, uncertainty: 0.000001, errors }.estimate(0.99, 1.01) is :chosen(_)
+}

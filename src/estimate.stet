@@ -73,10 +73,20 @@ pub fn estimate(positions: [Position], uncertainty: Length, range: PitchRange) -
     edge = Edge.of(measured, uncertainty)
     fit.is_of(measured, edge)
       and is_best(measured, range, fit.candidate())
-      and Contest { edge, range, best: fit.candidate() }.has_no_rival(measured)
+      and Contest.of(measured, edge, range, fit.candidate()).has_no_rival(measured)
   }
 
   claim if result is :chosen(fit) { not range.has(fit.pitch / 2.0) }
+
+  // Its ± can be believed: past its reach, nothing is within 9 of its chi-square.
+  claim if result is :chosen(fit) {
+    reach = Edge.of(measured, uncertainty).reach(fit.candidate(), search.place_spread(fit.holes))
+    every pitch: Length {
+      if range.has(pitch) and (pitch <= fit.pitch - reach or pitch >= fit.pitch + reach) {
+        has_floor(measured, pitch, fit.squares + 9.0 * (uncertainty * uncertainty))
+      }
+    }
+  }
 
   claim if result is :tied(fits) {
     fits.size >= 2 and every fit in fits {
@@ -88,7 +98,9 @@ pub fn estimate(positions: [Position], uncertainty: Length, range: PitchRange) -
   claim if result is :tied(fits) {
     edge = Edge.of(measured, uncertainty)
     shown = fits.map(fit => fit.candidate())
-    any best in shown { is_whole_tie(measured, Contest { edge, range, best }, shown) }
+    any best in shown {
+      is_whole_tie(measured, Contest.of(measured, edge, range, best), shown)
+    }
   }
 
   // Positions are refused only for the reason that's given.
@@ -110,14 +122,35 @@ pub fn estimate(positions: [Position], uncertainty: Length, range: PitchRange) -
   if is_one_hole(offsets, best) { return :unusable(:one_hole) }
 
   edge = Edge.of(offsets, uncertainty)
-  contest = Contest { edge, range, best }
+  contest = Contest.of(offsets, edge, range, best)
   match contest.judge(survey) {
-    :chosen(_) => :chosen(describe(offsets, edge, best))
+    :chosen(_) => {
+      fit = describe(offsets, edge, best)
+      prove identical(contest.reach, edge.reach(fit.candidate(), search.place_spread(fit.holes)))
+      proof no_rival_is_out_of_reach(offsets, contest)
+      :chosen(fit)
+    }
     :tied(_, rivals) => {
       spec found = rivals
       fits = describe_all(offsets, edge, rivals + [best])
       proof order_keeps_a_tie_whole(offsets, contest, found, fits.map(fit => fit.candidate()))
       :tied(fits)
+    }
+  }
+}
+
+proof fn no_rival_is_out_of_reach(offsets: [F64], contest: Contest) {
+  require contest.has_no_rival(offsets) and contest.edge.far_ceiling(contest.best) returns _
+
+  claim every pitch: Length {
+    if contest.range.has(pitch)
+        and (pitch <= contest.best.pitch - contest.reach
+          or pitch >= contest.best.pitch + contest.reach) {
+      has_floor(
+        offsets,
+        pitch,
+        contest.best.squares + 9.0 * (contest.edge.uncertainty * contest.edge.uncertainty),
+      )
     }
   }
 }
@@ -128,12 +161,13 @@ proof fn order_keeps_a_tie_whole(
   rivals: [Candidate],
   shown: [Candidate],
 ) {
+  require identical(contest, Contest.of(offsets, contest.edge, contest.range, contest.best))
   require is_whole_tie(offsets, contest, rivals)
   require every other in shown { is_among(other, rivals + [contest.best]) }
   require every other in rivals + [contest.best] { is_among(other, shown) }
 
   claim any best in shown {
-    is_whole_tie(offsets, Contest { edge: contest.edge, range: contest.range, best }, shown)
+    is_whole_tie(offsets, Contest.of(offsets, contest.edge, contest.range, best), shown)
   }
 
   prove every other in rivals { is_among(other, shown) }
@@ -212,7 +246,7 @@ pub proof fn missing_holes_never_stretch(
   claim if estimate(positions, uncertainty, range) returns :chosen(fit) {
     offsets = ruler.offsets(positions)
     edge = Edge.of(offsets, uncertainty)
-    not edge.is_distinct(fit.candidate(), true_pitch)
+    not edge.is_far(fit.candidate(), true_pitch)
       or has_floor(offsets, true_pitch, edge.noise_limit() * (uncertainty * uncertainty))
   }
 
@@ -221,9 +255,9 @@ pub proof fn missing_holes_never_stretch(
     prove fit.pitch / 2.0 < range.low
     offsets = ruler.offsets(positions)
     edge = Edge.of(offsets, uncertainty)
-    prove Contest { edge, range, best: fit.candidate() }.has_no_rival(offsets)
-    prove if edge.is_distinct(fit.candidate(), true_pitch) {
-      has_floor(offsets, true_pitch, edge.ceiling(fit.candidate()))
+    prove Contest.of(offsets, edge, range, fit.candidate()).has_no_rival(offsets)
+    prove if edge.is_far(fit.candidate(), true_pitch) {
+      has_floor(offsets, true_pitch, edge.far_ceiling(fit.candidate()))
     }
   }
 }

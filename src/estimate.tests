@@ -72,7 +72,7 @@ test "a hole that can be numbered either way ties two pitches, even within half 
 
   // The last hole is the 20th or the 21st, and the noise explains either.
   row = List.filled_by(18, place => (1.6 * F64(place)).to_fixed(1)).join(" ") + " 31.2"
-  expect estimate_text(row, 0.11, usual).pitches() == [1.613, 1.586]
+  expect estimate_text(row, 0.11, usual).pitches() == [1.614, 1.586]
 }
 
 test "positions that show no spacing are refused" {

@@ -80,9 +80,13 @@ fn Case.least_squares(self, range: PitchRange) -> F64 {
   least_squares(@micrometers.map(at => F64(at) / 1000.0), [0], range)
 }
 
+fn Case.span(self) -> F64 {
+  F64(@micrometers[@micrometers.size - 1] - @micrometers[0]) / 1000.0
+}
+
 // Returns the least score for each whole number of holes more or fewer than at `best`.
 fn Case.scores_by_count(self, best: F64) -> List<(Int, F64)> {
-  span = F64(@micrometers[@micrometers.size - 1] - @micrometers[0]) / 1000.0
+  span = @span()
   var scores = List<(Int, F64)>()
   for extra in -20..=20 {
     fewest = max(span / best + F64(extra) - 0.5, span / @range.high)
@@ -104,6 +108,25 @@ fn Case.tying_uncertainty(self, squares: F64) -> F64 {
   min(by_noise, by_margin).sqrt()
 }
 
+// Returns the least score of a rival that's from six standard errors to half a hole away from
+// `best`. The side is 1 for a wider pitch, and -1 for a narrower one.
+fn Case.near_rival(self, uncertainty: F64, best: Fit, side: F64) -> F64? {
+  inner = best.pitch + side * 6.0 * best.pitch_error(uncertainty)
+  outer = @span() / (@span() / best.pitch - side * 0.5)
+  if side * inner > side * outer { return none }
+
+  (low, high) = (max(min(inner, outer), @range.low), min(max(inner, outer), @range.high))
+  if low > high { return none }
+
+  squares = @least_squares(PitchRange { low, high })
+  if squares <= @least_squares(@range) + 9.0 * uncertainty * uncertainty { return squares }
+
+  // The outer end is half a hole away, so there it's enough that the noise explains it.
+  is_at_outer_end = @range.low <= outer <= @range.high
+    and squares == @least_squares(PitchRange { low: outer, high: outer })
+  if is_at_outer_end and @tying_uncertainty(squares) <= uncertainty { squares } else { none }
+}
+
 fn Case.shown(self, uncertainty: F64) -> List<Fit> {
   match estimate(@micrometers.map(position), uncertainty, @range) {
     :chosen(fit) => [fit]
@@ -112,13 +135,22 @@ fn Case.shown(self, uncertainty: F64) -> List<Fit> {
   }
 }
 
-// Whether `fits` has `best`, and the best of each count that ties with it, and nothing else.
+// Whether `fits` has `best`, and the best of each zone that ties with it, and nothing else.
 fn Case.is_right(self, uncertainty: F64, fits: [Fit], best: Fit) -> Bool {
-  expected = @scores_by_count(best.pitch)
-    .filter(((extra, squares)) => { extra == 0 or @tying_uncertainty(squares) <= uncertainty })
+  var expected = List<F64>()
+  for (extra, squares) in @scores_by_count(best.pitch) {
+    if extra == 0 {
+      if @near_rival(uncertainty, best, 1.0) is some(wider) { expected.push(wider) }
+      expected.push(squares)
+      if @near_rival(uncertainty, best, -1.0) is some(narrower) { expected.push(narrower) }
+    } else if @tying_uncertainty(squares) <= uncertainty {
+      expected.push(squares)
+    }
+  }
+
   variance = uncertainty * uncertainty
   if fits.size != expected.size { return false }
-  for i, (_, squares) in expected {
+  for i, squares in expected {
     if not squares.is_near(fits[i].chi_square * variance, 1e-10) { return false }
   }
 
@@ -135,15 +167,35 @@ test "the pitches that are shown are the model's" (seed: u32) {
   expect fits.any(best => case.is_right(uncertainty, fits, best))
 }
 
+// A random edge seldom has a rival within half a hole, so these have a hole midway between two.
+test "the pitches that are shown for an edge with a stray hole are the model's" {
+  var rng = random.new(4), near_ties = 0
+  for _ in 0..300 {
+    places = [0, 8] + rng.sample([1, 2, 3, 4, 5, 6, 7], 3)
+    stray = 800 + 1600 * rng.below(8) + rng.between(-40, 40)
+    micrometers = (places.map(place => 1600 * place) + [stray]).sorted()
+    case = Case { micrometers, range: PitchRange { low: 1.45, high: 1.75 } }
+    uncertainty = 0.02 + 0.06 * rng.float()
+    fits = case.shown(uncertainty)
+    best = fits.first_where(fit => case.is_right(uncertainty, fits, fit)) else panic("it's wrong")
+    if [1.0, -1.0].any(side => case.near_rival(uncertainty, best, side) is not none) {
+      near_ties += 1
+    }
+  }
+
+  expect near_ties >= 20
+}
+
 // A random uncertainty is seldom at the margin, so this one is aimed there.
 test "a tie begins at just the uncertainty where the model's does" (seed: u32) {
   var rng = random.new(seed)
   case = Case.random(edit rng)
-  best = case.shown(0.000001)[0].pitch
-  rivals = case.scores_by_count(best).filter(((extra, _)) => extra != 0)
+  best = case.shown(0.000001)[0]
+  rivals = case.scores_by_count(best.pitch).filter(((extra, _)) => extra != 0)
   margin = rivals.map(((_, squares)) => case.tying_uncertainty(squares)).min() else return
   if margin < 0.001 { return }  // These tie at any uncertainty, as a pitch and its half do.
 
-  expect case.shown(margin * 0.99999).size == 1
+  near_rivals = [1.0, -1.0].filter_map(side => case.near_rival(margin * 0.99999, best, side))
+  expect case.shown(margin * 0.99999).size == 1 + near_rivals.size
   expect case.shown(margin * 1.00001).size >= 2
 }

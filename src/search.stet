@@ -25,6 +25,23 @@ pub fn PitchRange.nearest(self, pitch: F64) -> Length {
   if pitch >= @high { @high } else if pitch > @low { pitch } else { @low }
 }
 
+// Returns the part of the range from `low` to `high`, or an empty list if that holds no pitch.
+pub fn PitchRange.part(self, low: F64, high: F64) -> List<PitchRange> {
+  claim result.size <= 1
+  claim every zone in result {
+    @has(zone.low) and @has(zone.high) and low <= zone.low and zone.high <= high
+  }
+
+  claim every pitch: Length {
+    if @has(pitch) and low <= pitch <= high {
+      any zone in result { zone.has(pitch) }
+    }
+  }
+
+  if not (low <= high and low <= @high and @low <= high) { return [] }
+  [PitchRange { low: @nearest(low), high: @nearest(high) }]
+}
+
 pub fn span(offsets: [F64]) -> F64 { offsets[offsets.size - 1] - offsets[0] }
 
 pub fn is_searchable(offsets: [F64], range: PitchRange) -> Bool {
