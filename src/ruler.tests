@@ -23,6 +23,10 @@ test "comments, blank lines and a byte-order mark are skipped" {
   expect read_offsets("# nothing\n").is_empty()
 }
 
+test "a comment ends with its line, even if that ends in a lone CR" {
+  expect read_offsets("0\r2 # torn\r4\r6\r") == [0.0, 2.0, 4.0, 6.0]
+}
+
 test "a bad position is reported with its line" {
   expect parse_positions("1\n\n2 x3 4\n") fails BadPosition { line_number: 3, word: "x3" }
 }
