@@ -27,6 +27,31 @@ test "a comment ends with its line, even if that ends in a lone CR" {
   expect read_offsets("0\r2 # torn\r4\r6\r") == [0.0, 2.0, 4.0, 6.0]
 }
 
+table LineEnd         | written: Str {
+  lf                  | "\n"
+  cr_lf               | "\r\n"
+  cr                  | "\r"
+  vertical_tab        | "\u{b}"
+  form_feed           | "\u{c}"
+  line_separator      | "\u{2028}"
+  paragraph_separator | "\u{2029}"
+}
+
+data Line { millimeters: List<u8>, has_comment: Bool, end: LineEnd }
+
+test "every position outside a comment is read, however the lines end" (lines: List<Line>) {
+  var text = "", expected = List<Position>()
+  for line in lines {
+    text.add(" " + line.millimeters.map(at => "{at}").join(" "))
+    if line.has_comment { text.add("# 7 was torn") }
+    text.add(line.end.written)
+    for at in line.millimeters { expected.push(i128(at) * 100_000_000_000_000_000_000) }
+  }
+
+  expect parse_positions(text) == expected
+  expect parse_positions(text + "x") fails BadPosition { line_number: lines.size + 1, word: "x" }
+}
+
 test "a bad position is reported with its line" {
   expect parse_positions("1\n\n2 x3 4\n") fails BadPosition { line_number: 3, word: "x3" }
 }
