@@ -30,6 +30,8 @@
 - It takes at least two positions. They're refused if the best fit puts them all on one hole, even
   if other pitches tie with it.
 - Positions that fall on the same hole count as separate measurements of it.
+- A line, and so a comment, ends at LF, CR, CR LF, a vertical tab, a form feed, or Unicode's line or
+  paragraph separator.
 - A comma doesn't separate positions, so that a decimal comma is refused and not misread.
 - A tie lists the best pitch, the best rival for each whole number of holes more or fewer along the
   edge, and the best nearer rival on each side, widest first. A rival may be the pitch just where

@@ -30,11 +30,20 @@ pub fn parse_position(word: Str) -> Position? {
   Position.of(if word.starts_with("-") { -units } else { units })
 }
 
+// These end a line on the screen, as LF does, so they have to end a comment. CR LF comes before CR.
+const line_ends: List<Text> = ["\r\n", "\r", "\u{b}", "\u{c}", "\u{2028}", "\u{2029}"]
+
+fn with_plain_line_ends(text: Str) -> Text {
+  var plain = copy text
+  for line_end in line_ends { plain = plain.replace(line_end, "\n") }
+  plain
+}
+
 // Positions are separated by white space, and `#` starts a comment. A comma is no separator, since
 // "1,6" would then be read as two holes.
 pub fn parse_positions(text: Str) -> List<Position> {
   var positions = List<Position>()
-  for index, line in text.trim_prefix("\u{feff}").lines() {
+  for index, line in with_plain_line_ends(text.trim_prefix("\u{feff}")).lines() {
     (content, _) = line.cut('#')
     for word in content.words() {
       position = parse_position(word) else fail BadPosition { line_number: index + 1, word }
