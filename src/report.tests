@@ -89,3 +89,8 @@ test "a tiny error isn't shown as zero" {
   text = report_on(List.filled_by(300, place => "{2 * place}").join(" "))
   expect text.contains("2.0000 ± 0.0001 mm") and text.contains("10.000 ± 0.001 holes")
 }
+
+test "a position is shown as it was measured, however far away the ruler's zero is" {
+  text = report_on("999999999990.1 999999999991.7003 999999999993.3001")
+  expect text.contains("\n999999999990.1000 ") and text.contains("\n999999999993.3001 ")
+}
