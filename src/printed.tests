@@ -78,3 +78,19 @@ test "the ruler's zero changes nothing that's printed but the positions" (
     expect after.rows.map(row => copy row[1..]) == before.rows.map(row => copy row[1..])
   })
 }
+
+test "each position is printed as it was given, at any zero and uncertainty" (
+  seed: u32,
+  zero: Zero,
+  is_fine: Bool,
+) with scenarios {
+  var rng = random.new(seed)
+  given = shuffled_edge(edit rng).sorted().map(at => in_millimeters(at - zero))
+  (uncertainty, padding) = if is_fine { ("0.000001", "00000") } else { ("0.03", "0") }
+  scenarios.run(main.main, autostart: false, () => {
+    result = run_command("-u {uncertainty} --min-pitch 1.2 --max-pitch 2.2", input: given.join(" "))
+    rows = result.stdout.lines().last_items(given.size)
+    for i, row in rows { expect row.words().first() == given[i] + padding }
+    expect rows.size == given.size
+  })
+}
