@@ -74,7 +74,7 @@ fn Report.residual_table(self, fits: [Fit]) -> Text {
 
   var rows: List<List<Text>> = [heading]
   for i, position in @positions {
-    var row: List<Text> = [@length(ruler.millimeters(position))]
+    var row: List<Text> = [ruler.format_position(position, @length_places())]
     for fit in fits {
       hole = fit.holes[i]
       row.append(["{hole.place + 1}", with_sign(hole.residual, @length_places())])

@@ -54,7 +54,20 @@ pub fn parse_positions(text: Str) -> List<Position> {
   positions
 }
 
-pub fn millimeters(units: i128) -> F64 { F64(units) / units_per_mm }
+// Writes millimeters, rounded to that many places. A float would lose a far position's last digits.
+pub fn format_position(position: Position, places: Int) -> Text {
+  require 1 <= places <= decimal_places
+
+  var last_place: i128 = 1
+  for _ in places..decimal_places { last_place *= 10 }
+  rounded = position.div_round(last_place, :half_up) else panic("the divisor is positive")
+  digits = "{rounded.abs()}".pad_start(places + 1, '0')
+  point = digits.size - places
+  sign = if rounded < 0 { "-" } else { "" }
+  "{sign}{digits[..point]}.{digits[point..]}"
+}
+
+fn millimeters(units: i128) -> F64 { F64(units) / units_per_mm }
 
 // Returns each hole's distance from the lowest one, in millimeters and in rising order.
 pub fn offsets(positions: [Position]) -> List<F64> {

@@ -78,3 +78,14 @@ test "a position reads back as it was written" (position: Position) {
 test "trailing zeros change nothing" {
   expect parse_position("1.6" + "0".repeat(each(0..20))) == parse_position("1.6")
 }
+
+test "a position is rounded to the places that are shown, and zero gets no sign" {
+  (word, shown) = each(
+    ("1.23455", "1.2346"),
+    ("-1.23455", "-1.2346"),
+    ("9.99995", "10.0000"),
+    ("-.05004", "-0.0500"),
+    ("-0.00001", "0.0000"),
+  )
+  expect parse_position(word).map(position => format_position(position, 4)) == shown
+}
