@@ -94,3 +94,7 @@ test "a position is shown as it was measured, however far away the ruler's zero 
   text = report_on("999999999990.1 999999999991.7003 999999999993.3001")
   expect text.contains("\n999999999990.1000 ") and text.contains("\n999999999993.3001 ")
 }
+
+test "a hole that was measured twice is counted once" {
+  expect report_on("0 1.6 4.8 0.02 1.61 4.79").contains("Holes         3 measured, 1 missing\n")
+}
