@@ -61,6 +61,21 @@ test "each position, less its residual, is its hole's ideal place" (seed: u32, h
   })
 }
 
+test "the holes that are measured and missing are the ones that the table shows" (seed: u32)
+    with scenarios {
+  var rng = random.new(seed)
+  edge = shuffled_edge(edit rng)
+  scenarios.run(main.main, autostart: false, () => {
+    printed = run_on(edge, "1.2")
+    if printed.exit_code == 1 { return }  // A tie has no such line.
+
+    var holes = printed.rows.map(row => row[1])
+    holes.dedup()
+    missing = holes[holes.size - 1] - F64(holes.size)
+    expect printed.summary.contains("Holes         {holes.size} measured, {missing} missing\n")
+  })
+}
+
 type Zero = Int where -999_999_999_000_000 <= it <= 999_999_999_000_000  // in micrometers
 
 test "the ruler's zero changes nothing that's printed but the positions" (
