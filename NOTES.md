@@ -29,7 +29,7 @@
 ## Other rules
 - It takes at least two positions. They're refused if the best fit puts them all on one hole, even
   if other pitches tie with it.
-- Positions that fall on the same hole count as separate measurements of it.
+- Positions that fall on the same hole count as separate measurements of it, and as one hole.
 - A line, and so a comment, ends at LF, CR, CR LF, a vertical tab, a form feed, or Unicode's line or
   paragraph separator.
 - A comma doesn't separate positions, so that a decimal comma is refused and not misread.

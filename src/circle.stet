@@ -56,6 +56,9 @@ pub fn rounding(hole_count: Int, span: F64, squares: F64) -> F64 {
   error * (2.0 * (count * squares).sqrt() + count * error)
 }
 
+// Counts the ideal holes at which something was measured, once or more.
+pub fn count_measured(holes: [Hole]) -> Int { Set.of(holes.map(hole => hole.place)).size }
+
 // Counts the ideal holes, between the first and the last, at which nothing was measured.
 pub fn count_missing(holes: [Hole]) -> Int {
   var missing = 0

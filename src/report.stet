@@ -19,7 +19,7 @@ pub fn Report.chosen(self, fit: Fit) -> Text {
   summary = """
     Pitch         {@length(fit.pitch)} ± {pitch_error} mm
     Gauge         {@gauge(fit.gauge())} ± {gauge_error} holes in 2 cm
-    Holes         {fit.holes.size} measured, {circle.count_missing(fit.holes)} missing
+    Holes         {circle.count_measured(fit.holes)} measured, {circle.count_missing(fit.holes)} missing
     RMS residual  {@length(fit.rms_residual())} mm
     Chi-square    {fit.chi_square.to_fixed(1)}
 
