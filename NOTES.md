@@ -9,9 +9,21 @@
   double is reported.
 - **Can "never stretch" hold on every edge?** Not quite, since noise has no bound. A rare edge fits
   its true pitch worse than the noise limit, and a wider one may then be chosen, though never one
-  that's twice as wide.
+  that's twice as wide. It's likelier with an understated uncertainty, or a stray hole beyond a
+  tear, and there may be no warning. `0 1.6 3.2 4.8 22.9` at 0.03 gives 1.6385, from a row of 1.6
+  whose last hole is 0.5 out. The alternative is to refuse whenever one hole decides the pitch.
 - **Is the side of the best pitch's own dip a distinct pitch?** It's taken to be, from half a hole
-  on, even if it numbers the holes the same way. So a short, noisy edge may tie with a neighbor.
+  on, even if it numbers the holes the same way. So a short, noisy edge may tie with a neighbor, as
+  the perfect row `0 1.6 3.2 4.8` does with 1.3714 at 0.17. The alternative is to choose, and let
+  the ± speak.
+- **How near may a distinct pitch be?** It's taken to be six standard errors, or half a hole if
+  that's less. So with a stray hole, a chosen pitch may have an equal that's just under six away. A
+  lower bar would give more ties, and at three every edge would tie.
+- **Whose residuals should a long tie show?** It shows the widest four, which suits a pitch and its
+  half and third. But those may leave out the best, as for `0 1.6 32 33.6` at 0.12. The alternative
+  is the four that fit best.
+- **Is a repeated position a new measurement?** It's taken to be. So a list that's pasted twice
+  narrows the ±, and may settle a tie, as for `0 1.6 32 33.6` at 0.022. The alternative is a warning.
 - **May the input be limited?** The spec gives no limits. These keep the arithmetic exact or finite,
   and the search within memory, and anything past them is refused:
   - A position is a plain decimal, within ±10^12 mm, with at most 20 places.
