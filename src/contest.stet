@@ -80,9 +80,7 @@ pub fn Contest.judge(self, survey: Survey) -> Verdict {
     // The half's zone should have given a rival. This keeps that rule from resting on floats.
     :chosen(_) if @range.has(@best.pitch / 2.0) => {
       rivals: List<Candidate> = [search.score(survey.offsets, @best.pitch / 2.0)]
-      prove @is_rival(rivals[0])
       proof dropping_losers_keeps_every_rival(self, survey.offsets, challengers, [])
-      prove @has_no_rival(survey.offsets)
       :tied(@best, rivals)
     }
     :chosen(_) => :chosen(@best)

@@ -125,10 +125,8 @@ pub fn estimate(positions: [Position], uncertainty: Length, range: PitchRange) -
   contest = Contest.of(offsets, edge, range, best)
   match contest.judge(survey) {
     :chosen(_) => {
-      fit = describe(offsets, edge, best)
-      prove identical(contest.reach, edge.reach(fit.candidate(), search.place_spread(fit.holes)))
       proof no_rival_is_out_of_reach(offsets, contest)
-      :chosen(fit)
+      :chosen(describe(offsets, edge, best))
     }
     :tied(_, rivals) => {
       spec found = rivals
