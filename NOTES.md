@@ -23,7 +23,8 @@
   half and third. But those may leave out the best, as for `0 1.6 32 33.6` at 0.12. The alternative
   is the four that fit best.
 - **Is a repeated position a new measurement?** It's taken to be. So a list that's pasted twice
-  narrows the ±, and may settle a tie, as for `0 1.6 32 33.6` at 0.022. The alternative is a warning.
+  narrows the ±, and may settle a tie, as for `0 1.6 32 33.6` at 0.022. The alternative is to
+  warn of it.
 - **May the input be limited?** The spec gives no limits. These keep the arithmetic exact or finite,
   and the search within memory, and anything past them is refused:
   - A position is a plain decimal, within ±10^12 mm, with at most 20 places.
