@@ -4,27 +4,9 @@
 - **What if even the best pitch fits badly?** The spec only refuses on a tie, so the pitch is still
   reported, but with a warning and an exit code of its own.
 - **What does the uncertainty mean?** It's taken as one standard deviation, the same for every hole.
-- **What if the true pitch isn't in the range?** Nothing outside the range is tried, so rule 2 needs
-  the true pitch to be inside it. If every other hole is lost and only the double is in range, the
-  double is reported.
-- **Can "never stretch" hold on every edge?** Not quite, since noise has no bound. A rare edge fits
-  its true pitch worse than the noise limit, and a wider one may then be chosen, though never one
-  that's twice as wide. It's likelier with an understated uncertainty, or a stray hole beyond a
-  tear, and there may be no warning. `0 1.6 3.2 4.8 22.9` at 0.03 gives 1.6385, from a row of 1.6
-  whose last hole is 0.5 out. The alternative is to refuse whenever one hole decides the pitch.
-- **Is the side of the best pitch's own dip a distinct pitch?** It's taken to be, from half a hole
-  on, even if it numbers the holes the same way. So a short, noisy edge may tie with a neighbor, as
-  the perfect row `0 1.6 3.2 4.8` does with 1.3714 at 0.17. The alternative is to choose, and let
-  the ± speak.
-- **How near may a distinct pitch be?** It's taken to be six standard errors, or half a hole if
-  that's less. So with a stray hole, a chosen pitch may have an equal that's just under six away. A
-  lower bar would give more ties, and at three every edge would tie.
 - **Whose residuals should a long tie show?** It shows the widest four, which suits a pitch and its
   half and third. But those may leave out the best, as for `0 1.6 32 33.6` at 0.12. The alternative
   is the four that fit best.
-- **Is a repeated position a new measurement?** It's taken to be. So a list that's pasted twice
-  narrows the ±, and may settle a tie, as for `0 1.6 32 33.6` at 0.022. The alternative is to
-  warn of it.
 - **May the input be limited?** The spec gives no limits. These keep the arithmetic exact or finite,
   and the search within memory, and anything past them is refused:
   - A position is a plain decimal, within ±10^12 mm, with at most 20 places.
@@ -33,16 +15,28 @@
 
 ## Rules that must always hold
 1. Moving the ruler's zero never changes the estimate.
-2. Missing holes never stretch the estimate. They may leave a tie, but never a wider pitch.
+2. Missing holes never stretch the estimate. They may leave a tie, but never a wider pitch. This
+   can't hold for an edge whose true pitch is out of range, or fits worse than the noise limit. But
+   for any noise, if the true pitch is in my range, a chosen pitch is less than twice as wide.
 3. I'm never given one pitch when a distinct one in my range fits as well. I'm shown both.
 4. A pitch is never chosen while its half is in my range too.
 5. When one pitch clearly fits best, I get it, and it's inside the range that I gave.
 6. The residuals are how far each of my holes really lies from its ideal place.
 
 ## Other rules
+The owner has decided these:
+- "Never stretch" has the two exceptions in rule 2. So if every other hole is lost and only the
+  double is in range, the double is reported.
+- The side of the best pitch's own dip is distinct from half a hole on, even if it numbers the holes
+  the same way. So the perfect row `0 1.6 3.2 4.8` ties with 1.3714 at an uncertainty of 0.17.
+- A nearer pitch is distinct from six standard errors on. So with a stray hole, a chosen pitch may
+  have an equal that's just under six away.
+- A repeated position is a new measurement. Positions that fall on the same hole count as separate
+  measurements of it, and as one hole.
+
+The rest are the builder's choices:
 - It takes at least two positions. They're refused if the best fit puts them all on one hole, even
   if other pitches tie with it.
-- Positions that fall on the same hole count as separate measurements of it, and as one hole.
 - A line, and so a comment, ends at LF, CR, CR LF, a vertical tab, a form feed, or Unicode's line or
   paragraph separator.
 - A comma doesn't separate positions, so that a decimal comma is refused and not misread.
