@@ -37,6 +37,18 @@ test "a poor fit is reported, but exits with 4" with scenarios {
   })
 }
 
+test "a lone hole gets a warning, and leaves the exit code as it was" with scenarios {
+  (options, input, exit_code) = each(
+    (usual, "0 1.6 3.2 4.8 22.9", 0),
+    ("-u 0.03 --min-pitch 1.5 --max-pitch 1.57", "0 1.6 3.2 4.8 11.2", 4),
+  )
+  with_tool(() => {
+    result = run_command(options, input: input)
+    expect result.exit_code == exit_code and result.stderr == ""
+    expect result.stdout.contains("Warning: this pitch rests on hole")
+  })
+}
+
 test "moving the ruler's zero changes only the positions that are shown" with scenarios {
   with_tool(() => {
     before = run_command(usual, input: edge).stdout

@@ -1,9 +1,9 @@
 import ./estimate
 
-// Reports on the positions, for pitches from `low` to 2.2 mm.
-fn report_on(text: Str, uncertainty: Length = 0.03, low: Length = 1.2) -> Text {
+// Reports on the positions, for pitches from `low` to `high`.
+fn report_on(text: Str, uncertainty: Length = 0.03, low: Length = 1.2, high: Length = 2.2) -> Text {
   positions = ruler.parse_positions(text)
-  range = PitchRange { low, high: 2.2 }
+  range = PitchRange { low, high }
   report = Report(positions, uncertainty, range)
   match estimate.estimate(positions, uncertainty, range) {
     :chosen(fit) => report.chosen(fit)
@@ -97,4 +97,106 @@ test "a position is shown as it was measured, however far away the ruler's zero 
 
 test "a hole that was measured twice is counted once" {
   expect report_on("0 1.6 4.8 0.02 1.61 4.79").contains("Holes         3 measured, 1 missing\n")
+}
+
+test "a last hole that's alone beyond a tear gets a warning" {
+  expect report_on("0 1.6 3.2 4.8 22.9") == """
+    Pitch         1.6385 ± 0.0027 mm
+    Gauge         12.207 ± 0.020 holes in 2 cm
+    Holes         5 measured, 10 missing
+    RMS residual  0.0392 mm
+    Chi-square    8.5
+
+    Warning: this pitch rests on hole 15, which stands alone beyond a long gap.
+    If it isn't a true hole, the pitch may be wrong.
+
+    Position  Hole  Residual
+      0.0000     1   +0.0538
+      1.6000     2   +0.0154
+      3.2000     3   -0.0231
+      4.8000     4   -0.0615
+     22.9000    15   +0.0154
+
+    """
+}
+
+test "a first hole may be lone, even if it was measured twice" {
+  expect report_on("17.61 3.19 14.38 3.22 16.02 19.2") == """
+    Pitch         1.6000 ± 0.0030 mm
+    Gauge         12.500 ± 0.024 holes in 2 cm
+    Holes         5 measured, 6 missing
+    RMS residual  0.0149 mm
+    Chi-square    1.5
+
+    Warning: this pitch rests on hole 1, which stands alone beyond a long gap.
+    If it isn't a true hole, the pitch may be wrong.
+
+    Position  Hole  Residual
+      3.1900     1   -0.0135
+      3.2200     1   +0.0165
+     14.3800     8   -0.0233
+     16.0200     9   +0.0167
+     17.6100    10   +0.0068
+     19.2000    11   -0.0032
+
+    """
+}
+
+test "a gap of just half the edge leaves no hole lone" {
+  expect report_on("0 1.61 3.19 4.8 9.61") == """
+    Pitch         1.6012 ± 0.0066 mm
+    Gauge         12.490 ± 0.051 holes in 2 cm
+    Holes         5 measured, 2 missing
+    RMS residual  0.0070 mm
+    Chi-square    0.3
+
+    Position  Hole  Residual
+      0.0000     1   +0.0009
+      1.6100     2   +0.0097
+      3.1900     3   -0.0115
+      4.8000     4   -0.0027
+      9.6100     7   +0.0036
+
+    """
+}
+
+test "the warning of a lone hole comes after the others" {
+  expect report_on("0 1.6 3.2 4.8 11.2", low: 1.5, high: 1.57) == """
+    Pitch         1.5700 ± 0.0056 mm
+    Gauge         12.739 ± 0.046 holes in 2 cm
+    Holes         5 measured, 3 missing
+    RMS residual  0.0725 mm
+    Chi-square    29.2
+
+    Warning: poor fit. The residuals are larger than the uncertainty explains.
+    Look for a stray position, or try a wider range of pitches.
+
+    Warning: this pitch is at an end of the range. A better one may lie outside.
+
+    Warning: this pitch rests on hole 8, which stands alone beyond a long gap.
+    If it isn't a true hole, the pitch may be wrong.
+
+    Position  Hole  Residual
+      0.0000     1   -0.0780
+      1.6000     2   -0.0480
+      3.2000     3   -0.0180
+      4.8000     4   +0.0120
+     11.2000     8   +0.1320
+
+    """
+}
+
+test "neither of two holes is lone" {
+  expect report_on("0 4.8", low: 1.5, high: 1.7) == """
+    Pitch         1.6000 ± 0.0142 mm
+    Gauge         12.500 ± 0.111 holes in 2 cm
+    Holes         2 measured, 2 missing
+    RMS residual  0.0000 mm
+    Chi-square    0.0
+
+    Position  Hole  Residual
+      0.0000     1    0.0000
+      4.8000     4    0.0000
+
+    """
 }
