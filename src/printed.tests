@@ -109,3 +109,46 @@ test "each position is printed as it was given, at any zero and uncertainty" (
     expect rows.size == given.size
   })
 }
+
+// Like `shuffled_edge`, but of any length and with few holes, so that one often stands alone.
+fn torn_edge(edit rng: random.Rng) -> List<Int> {
+  pitch = rng.between(1450, 1750)
+  length = rng.between(1, 12)
+  places = [0, length] + List.filled_by(rng.below(5), _ => rng.below(length + 1))
+  var edge = places.map(place => place * pitch + rng.between(-40, 40))
+  rng.shuffle(edit edge)
+  edge
+}
+
+// Applies the rule for a lone hole to the hole numbers in a chosen pitch's table.
+fn Printed.lone_holes(self) -> List<F64> {
+  var holes = @rows.map(row => row[1]), lone = List<F64>()
+  holes.dedup()
+  if holes.size < 3 { return [] }
+
+  (first, last) = (holes[0], holes[holes.size - 1])
+  if holes[1] - first > (last - first) / 2.0 { lone.push(first) }
+  if last - holes[holes.size - 2] > (last - first) / 2.0 { lone.push(last) }
+  lone
+}
+
+test "a chosen pitch's lone hole gets a warning at any zero, and nothing else does" (
+  seed: u32,
+  zero: Zero,
+) with scenarios {
+  var rng = random.new(seed)
+  edges = List.filled_by(8, _ => torn_edge(edit rng).map(at => at - zero))
+  scenarios.run(main.main, autostart: false, () => {
+    for edge in edges {
+      printed = run_on(edge, "1.2")
+      lone_holes = if printed.exit_code == 1 { List<F64>() } else { printed.lone_holes() }
+      expect printed.summary.count("stands alone") == lone_holes.size
+      for hole in lone_holes {
+        expect printed.summary.ends_with(
+          "\n\nWarning: this pitch rests on hole {hole}, which stands alone beyond a long gap.\n"
+            + "If it isn't a true hole, the pitch may be wrong."
+        )
+      }
+    }
+  })
+}
