@@ -22,6 +22,8 @@
 4. A pitch is never chosen while its half is in my range too.
 5. When one pitch clearly fits best, I get it, and it's inside the range that I gave.
 6. The residuals are how far each of my holes really lies from its ideal place.
+7. Whenever a chosen pitch has a lone hole I'm warned of it, and never otherwise, wherever the
+   ruler's zero is.
 
 ## Other rules
 The owner has decided these:
@@ -33,6 +35,7 @@ The owner has decided these:
   have an equal that's just under six away.
 - A repeated position is a new measurement. Positions that fall on the same hole count as separate
   measurements of it, and as one hole.
+- The warning of a lone hole comes after any others, just before the table.
 
 The rest are the builder's choices:
 - It takes at least two positions. They're refused if the best fit puts them all on one hole, even

@@ -69,3 +69,54 @@ pub fn count_missing(holes: [Hole]) -> Int {
 
   missing
 }
+
+// Whether something was measured at `place` and at two other holes, and all the others are more
+// than half the edge away from it. Only the first or the last hole can be that far from the rest.
+pub spec fn is_lone(holes: [Hole], place: Int) -> Bool {
+  (any hole in holes { hole.place == place })
+    and (any a in holes {
+      any b in holes { a.place != place and b.place != place and a.place != b.place }
+    })
+    and every other in holes {
+      other.place == place or every a in holes {
+        every b in holes { 2 * (other.place - place).abs() > b.place - a.place }
+      }
+    }
+}
+
+// Returns the place of the first or the last of three or more measured holes, if the gap to its
+// neighbor is more than half of the gap between the two. That can't be so for both.
+pub fn lone_place(holes: [Hole]) -> Int? {
+  claim every place: Int { (result == place) == is_lone(holes, place) }
+
+  var places = holes.map(hole => hole.place).sorted()
+  places.dedup()
+  prove every hole in holes { places.has(hole.place) }
+  prove every place in places {
+    any hole in holes { hole.place == place }
+  }
+
+  if places.size < 3 { return none }
+
+  (first, last) = (places[0], places[places.size - 1])
+  spec second = places[1]
+  spec next_to_last = places[places.size - 2]
+  prove first < second <= next_to_last < last
+  prove any hole in holes { hole.place == first }
+  prove any hole in holes { hole.place == second }
+  prove any hole in holes { hole.place == next_to_last }
+  prove any hole in holes { hole.place == last }
+  prove every hole in holes {
+    hole.place == first or hole.place == last or second <= hole.place <= next_to_last
+  }
+
+  prove is_lone(holes, first) == (2 * (second - first) > last - first)
+  prove is_lone(holes, last) == (2 * (last - next_to_last) > last - first)
+  prove every place: Int {
+    if is_lone(holes, place) { place == first or place == last }
+  }
+
+  if 2 * (places[1] - first) > last - first { return first }
+  if 2 * (last - places[places.size - 2]) > last - first { return last }
+  none
+}

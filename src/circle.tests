@@ -25,6 +25,20 @@ test "a hole that was measured twice hides no missing one" {
   expect count_missing(holes) == 1
 }
 
+test "an end hole is lone if its gap is more than half the edge" {
+  (offsets, lone) = each<(List<F64>, Int?)>(
+    ([0.0, 1.0, 2.0, 3.0, 7.0], 7),
+    ([0.0, 1.0, 2.0, 3.0, 6.0], none),
+    ([0.0, 4.0, 5.0, 6.0, 7.0], 0),
+    ([0.0, 3.0, 4.0, 5.0, 6.0], none),
+    ([0.0, 1.0, 3.0], 3),
+    ([0.0, 1.0, 9.0, 10.0], none),
+    ([0.0, 1.0, 9.0, 9.01], 9),
+    ([0.0, 0.01, 9.0, 9.01], none),
+  )
+  expect lone_place(wrap(offsets, 1.0)) == lone
+}
+
 test "residuals are distances to the nearest hole of one evenly spaced row" (
   row: Row,
   hundredths: PitchHundredths,

@@ -14,6 +14,12 @@ pub fn Report.new(positions: [Position], uncertainty: Length, range: PitchRange)
 }
 
 pub fn Report.chosen(self, fit: Fit) -> Text {
+  // A lone hole is always warned of, and no other is.
+  claim before lone_hole_warning(place) { circle.is_lone(fit.holes, place) }
+  claim every place: Int {
+    if circle.is_lone(fit.holes, place) { result.contains(lone_hole_warning(place)) }
+  }
+
   pitch_error = rounded_up(fit.pitch_error(@uncertainty), @length_places())
   gauge_error = rounded_up(fit.gauge_error(@uncertainty), @gauge_places())
   summary = """
@@ -28,11 +34,14 @@ pub fn Report.chosen(self, fit: Fit) -> Text {
   var sections: List<Text> = [summary]
   if not fit.is_within_noise { sections.push(poor_fit_warning) }
   if fit.pitch == @range.low or fit.pitch == @range.high { sections.push(range_end_warning) }
+  if circle.lone_place(fit.holes) is some(place) { sections.push(lone_hole_warning(place)) }
   sections.push(@residual_table([fit]))
   sections.join("\n")
 }
 
 pub fn Report.tied(self, fits: [Fit]) -> Text {
+  claim lone_hole_warning never called
+
   heading = "No pitch chosen: {fits.size} pitches can't be told apart at this uncertainty.\n"
   var sections: List<Text> = [heading, @pitch_table(fits)]
   if not fits.any(fit => fit.is_within_noise) { sections.push(poor_fit_warning) }
@@ -51,6 +60,14 @@ const poor_fit_warning = """
 
 const range_end_warning =
   "Warning: this pitch is at an end of the range. A better one may lie outside.\n"
+
+fn lone_hole_warning(place: Int) -> Text {
+  """
+    Warning: this pitch rests on hole {place + 1}, which stands alone beyond a long gap.
+    If it isn't a true hole, the pitch may be wrong.
+
+    """
+}
 
 fn Report.pitch_table(self, fits: [Fit]) -> Text {
   var rows: List<List<Text>> = [["Pitch (mm)", "Gauge", "Missing", "RMS residual", "Chi-square"]]
