@@ -200,3 +200,49 @@ test "neither of two holes is lone" {
 
     """
 }
+
+test "a long tie shows the best pitch's residuals in place of the fourth's" {
+  expect report_on("0 1.6 32 33.6", uncertainty: 0.12, low: 1.4) == """
+    No pitch chosen: 8 pitches can't be told apart at this uncertainty.
+
+    Pitch (mm)   Gauge  Missing  RMS residual  Chi-square
+        1.9984  10.008       14        0.1996        11.1
+        1.8814  10.630       15        0.1409         5.5
+        1.7772  11.253       16        0.0888         2.2
+        1.6840  11.877       17        0.0420         0.5
+        1.6000  12.500       18        0.0000         0.0
+        1.5240  13.124       19        0.0381         0.4
+        1.4548  13.747       20        0.0727         1.5
+        1.4000  14.286       21        0.1414         5.6
+
+    Residuals at 1.9984, 1.8814, 1.7772, 1.6000 mm, from left to right:
+    Position  Hole  Residual  Hole  Residual  Hole  Residual  Hole  Residual
+      0.0000     1   +0.1868     1   +0.1324     1   +0.0837     1    0.0000
+      1.6000     2   -0.2117     2   -0.1490     2   -0.0935     2    0.0000
+     32.0000    17   +0.2117    18   +0.1490    19   +0.0935    21    0.0000
+     33.6000    18   -0.1868    19   -0.1324    20   -0.0837    22    0.0000
+
+    """
+}
+
+test "of chi-squares that print the same, the widest pitch's counts as the best" {
+  expect report_on("0 1.61 3.19 4.8 12.8", uncertainty: 0.005, low: 0.3) == """
+    No pitch chosen: 5 pitches can't be told apart at this uncertainty.
+
+    Pitch (mm)    Gauge  Missing  RMS residual  Chi-square
+       1.59974  12.5020        4       0.00628         7.9
+       0.79987  25.0040       12       0.00628         7.9
+       0.53325  37.5060       20       0.00628         7.9
+       0.39994  50.0081       28       0.00628         7.9
+       0.31995  62.5101       36       0.00628         7.9
+
+    Residuals at 1.59974, 0.79987, 0.53325, 0.39994 mm, from left to right:
+    Position  Hole  Residual  Hole  Residual  Hole  Residual  Hole  Residual
+     0.00000     1  -0.00072     1  -0.00072     1  -0.00072     1  -0.00072
+     1.61000     2  +0.00954     3  +0.00954     4  +0.00954     5  +0.00954
+     3.19000     3  -0.01021     5  -0.01021     7  -0.01021     9  -0.01021
+     4.80000     4  +0.00005     7  +0.00005    10  +0.00005    13  +0.00005
+    12.80000     9  +0.00134    17  +0.00134    25  +0.00134    33  +0.00134
+
+    """
+}
