@@ -36,6 +36,37 @@ fn run_on(edge: [Int], min_pitch: Str) -> Printed {
   }
 }
 
+// These are the widest four, but the first row with the lowest chi-square displaces the fourth.
+fn Printed.pitches_owed_residuals(self) -> List<F64> {
+  if @pitches.size <= 4 { return @pitches }
+
+  tie_rows = @summary.lines().filter(line => line.starts_with(" ")).map(numbers)
+  var best = 0
+  for i, row in tie_rows {
+    if row[4] < tie_rows[best][4] { best = i }
+  }
+
+  [@pitches[0], @pitches[1], @pitches[2], @pitches[max(best, 3)]]
+}
+
+// Expects the table to hold the residuals of just these pitches, from left to right.
+fn Printed.check_residuals(self, pitches: [F64]) {
+  expect @rows.all(row => row.size == 1 + 2 * pitches.size)
+  for column, pitch in pitches {
+    first_ideal = @rows[0][0] - @rows[0][2 * column + 2]
+    var total = 0.0
+    for row in @rows {
+      (steps, residual) = (row[2 * column + 1] - 1.0, row[2 * column + 2])
+
+      // Each number that's printed is within 0.00005 of the real one.
+      expect (row[0] - residual).is_near(first_ideal + steps * pitch, 0.00005 * (steps + 2.001))
+      total += residual
+    }
+
+    expect total.abs() <= 0.00005001 * F64(@rows.size)  // The ideal row is centered on the holes.
+  }
+}
+
 test "each position, less its residual, is its hole's ideal place" (seed: u32, has_half: Bool)
     with scenarios {
   var rng = random.new(seed)
@@ -45,19 +76,7 @@ test "each position, less its residual, is its hole's ideal place" (seed: u32, h
     expect printed.rows.map(row => row[0]) == edge.sorted().map(at => F64(at) / 1000.0)
     expect (printed.exit_code == 1) == (printed.pitches.size >= 2)
     expect printed.pitches.size >= if has_half { 2 } else { 1 }
-    for column, pitch in printed.pitches.first_items(4) {
-      first_ideal = printed.rows[0][0] - printed.rows[0][2 * column + 2]
-      var total = 0.0
-      for row in printed.rows {
-        (steps, residual) = (row[2 * column + 1] - 1.0, row[2 * column + 2])
-
-        // Each number that's printed is within 0.00005 of the real one.
-        expect (row[0] - residual).is_near(first_ideal + steps * pitch, 0.00005 * (steps + 2.001))
-        total += residual
-      }
-
-      expect total.abs() <= 0.00005001 * F64(edge.size)  // The ideal row is centered on the holes.
-    }
+    printed.check_residuals(printed.pitches_owed_residuals())
   })
 }
 
@@ -149,6 +168,23 @@ test "a chosen pitch's lone hole gets a warning at any zero, and nothing else do
             + "If it isn't a true hole, the pitch may be wrong."
         )
       }
+    }
+  })
+}
+
+test "a tie shows the residuals of its widest pitches and of the one that fits best" (seed: u32)
+    with scenarios {
+  var rng = random.new(seed)
+  runs = List.filled_by(8, _ => (torn_edge(edit rng), in_millimeters(rng.between(150, 700))))
+  scenarios.run(main.main, autostart: false, () => {
+    for (edge, min_pitch) in runs {
+      printed = run_on(edge, min_pitch)  // The range holds the pitch's half, so this is a tie.
+      expect printed.pitches == printed.pitches.sorted().reversed()
+
+      owed = printed.pitches_owed_residuals()
+      names = owed.map(pitch => pitch.to_fixed(4)).join(", ")
+      expect printed.summary.lines().last() == "Residuals at {names} mm, from left to right:"
+      printed.check_residuals(owed)
     }
   })
 }
