@@ -4,9 +4,6 @@
 - **What if even the best pitch fits badly?** The spec only refuses on a tie, so the pitch is still
   reported, but with a warning and an exit code of its own.
 - **What does the uncertainty mean?** It's taken as one standard deviation, the same for every hole.
-- **Whose residuals should a long tie show?** It shows the widest four, which suits a pitch and its
-  half and third. But those may leave out the best, as for `0 1.6 32 33.6` at 0.12. The alternative
-  is the four that fit best.
 - **May the input be limited?** The spec gives no limits. These keep the arithmetic exact or finite,
   and the search within memory, and anything past them is refused:
   - A position is a plain decimal, within ±10^12 mm, with at most 20 places.
@@ -24,6 +21,8 @@
 6. The residuals are how far each of my holes really lies from its ideal place.
 7. Whenever a chosen pitch has a lone hole I'm warned of it, and never otherwise, wherever the
    ruler's zero is.
+8. A tie always shows the residuals of a pitch whose printed chi-square is the lowest, and of its
+   widest pitch.
 
 ## Other rules
 The owner has decided these:
@@ -45,7 +44,7 @@ The rest are the builder's choices:
 - A comma doesn't separate positions, so that a decimal comma is refused and not misread.
 - A tie lists the best pitch, the best rival for each whole number of holes more or fewer along the
   edge, and the best nearer rival on each side, widest first. A rival may be the pitch just where
-  its zone begins or ends. Residuals are shown for the widest four.
+  its zone begins or ends.
 - A tie in which nothing fits gets the poor-fit warning, and still exits with 1.
 - A chosen pitch at an end of the range gets a warning, which doesn't change the exit code.
 - Two holes are given one degree of freedom in the test for a tie. The percentile is an

@@ -27,7 +27,7 @@ pub fn Report.chosen(self, fit: Fit) -> Text {
     Gauge         {@gauge(fit.gauge())} ± {gauge_error} holes in 2 cm
     Holes         {circle.count_measured(fit.holes)} measured, {circle.count_missing(fit.holes)} missing
     RMS residual  {@length(fit.rms_residual())} mm
-    Chi-square    {fit.chi_square.to_fixed(1)}
+    Chi-square    {chi_square_text(fit)}
 
     """
 
@@ -40,16 +40,49 @@ pub fn Report.chosen(self, fit: Fit) -> Text {
 }
 
 pub fn Report.tied(self, fits: [Fit]) -> Text {
+  require not fits.is_empty()
+
   claim lone_hole_warning never called
+
+  // The report has the residuals of the first pitch, which is the widest, and of one that fits
+  // best.
+  claim any Report.residual_table(_, shown) returned residuals {
+    result.contains(residuals)
+      and (any fit in shown { identical(fit, fits[0]) })
+      and any fit in shown { prints_lowest(fit, fits) }
+  }
 
   heading = "No pitch chosen: {fits.size} pitches can't be told apart at this uncertainty.\n"
   var sections: List<Text> = [heading, @pitch_table(fits)]
   if not fits.any(fit => fit.is_within_noise) { sections.push(poor_fit_warning) }
 
-  shown = fits.first_items(max_residual_tables)
+  shown = pick_for_residuals(fits)
   pitches = shown.map(fit => @length(fit.pitch)).join(", ")
   sections.push("Residuals at {pitches} mm, from left to right:\n" + @residual_table(shown))
   sections.join("\n")
+}
+
+// Picks the widest pitches, but the best takes the last one's place if it isn't among them.
+fn pick_for_residuals(fits: [Fit]) -> List<Fit> {
+  best = best_row(fits)
+  if best < max_residual_tables { return copy fits.first_items(max_residual_tables) }
+  fits.first_items(max_residual_tables - 1) + [fits[best]]
+}
+
+// Returns the first row with the lowest chi-square as printed. The hidden digits mustn't count,
+// since a pitch and its fractions differ there by rounding alone.
+fn best_row(fits: [Fit]) -> Int {
+  least = fits.min_by(fit => fit.chi_square) else panic("a tie has pitches")
+  lowest = chi_square_text(least)
+  fits.find_where(fit => chi_square_text(fit) == lowest) else panic("the least is one of the fits")
+}
+
+// Whether `fit` is one of the tie, and its chi-square prints the same as the lowest there.
+spec fn prints_lowest(fit: Fit, fits: [Fit]) -> Bool {
+  (any tied in fits { identical(tied, fit) }) and any least in fits {
+    (every other in fits { not (other.chi_square < least.chi_square) })
+      and chi_square_text(fit) == chi_square_text(least)
+  }
 }
 
 const poor_fit_warning = """
@@ -77,7 +110,7 @@ fn Report.pitch_table(self, fits: [Fit]) -> Text {
       @gauge(fit.gauge()),
       "{circle.count_missing(fit.holes)}",
       @length(fit.rms_residual()),
-      fit.chi_square.to_fixed(1),
+      chi_square_text(fit),
     ])
   }
 
@@ -121,6 +154,8 @@ fn Report.gauge_places(self) -> Int { @length_places() - 1 }
 fn Report.length(self, millimeters: F64) -> Text { millimeters.to_fixed(@length_places()) }
 
 fn Report.gauge(self, gauge: F64) -> Text { gauge.to_fixed(@gauge_places()) }
+
+fn chi_square_text(fit: Fit) -> Text { fit.chi_square.to_fixed(1) }
 
 // An error is rounded up, so that a long edge doesn't claim to be exact.
 fn rounded_up(error: F64, places: Int) -> Text {

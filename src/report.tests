@@ -246,3 +246,12 @@ test "of chi-squares that print the same, the widest pitch's counts as the best"
 
     """
 }
+
+test "the best pitch's residuals are shown once, whichever row it's in" {
+  (high, pitches) = each(
+    (1.8, "1.7772, 1.6840, 1.6000, 1.5240"),
+    (1.9, "1.8814, 1.7772, 1.6840, 1.6000"),
+    (2.2, "1.9984, 1.8814, 1.7772, 1.6000"),
+  )
+  expect report_on("0 1.6 32 33.6", 0.12, 1.4, high).contains("Residuals at {pitches} mm,")
+}

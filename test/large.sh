@@ -18,8 +18,10 @@ holes 32 > edge
 code=0
 "$PROGRAM" edge -u 0.03 --min-pitch 0.0005 --max-pitch 1000000 > out || code=$?
 [ "$code" = 1 ]
-# With these errors, a straight line through the holes has a slope of 1.5994.
-grep -qF 'Residuals at 1.5994, 0.7997, 0.5331, 0.3998 mm' out
+# With these errors, a straight line through the holes has a slope of 1.5994. No residual can exceed
+# half a pitch, so small ones score best, and 0.0073 is the widest whose chi-square prints as 0.0.
+grep -qF 'Residuals at 1.5994, 0.7997, 0.5331, 0.0073 mm' out
+grep -q '^ *0\.3998  *50\.020 ' out
 
 code=0
 "$PROGRAM" edge -u 0.03 --min-pitch 0.0004 --max-pitch 2 2> err || code=$?
