@@ -94,6 +94,10 @@ pub fn estimate(positions: [Position], uncertainty: Length, range: PitchRange) -
     }
   }
 
+  claim if result is :tied(fits) {
+    every fit in fits { fit.pitch <= fits[0].pitch }
+  }
+
   // A tie is the best pitch in the whole range and its rivals, with none left out.
   claim if result is :tied(fits) {
     edge = Edge.of(measured, uncertainty)
@@ -183,6 +187,7 @@ fn describe_all(offsets: [F64], edge: Edge, candidates: [Candidate]) -> List<Fit
   proved require every candidate in candidates { is_scored(offsets, candidate) }
 
   claim result.size == candidates.size
+  claim every fit in result { fit.pitch <= result[0].pitch }
   claim every fit in result {
     fit.is_of(offsets, edge) and is_among(fit.candidate(), candidates)
   }
