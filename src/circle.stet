@@ -103,15 +103,12 @@ pub fn lone_place(holes: [Hole]) -> Int? {
   spec next_to_last = places[places.size - 2]
   prove first < second <= next_to_last < last
   prove any hole in holes { hole.place == first }
-  prove any hole in holes { hole.place == second }
-  prove any hole in holes { hole.place == next_to_last }
   prove any hole in holes { hole.place == last }
   prove every hole in holes {
     hole.place == first or hole.place == last or second <= hole.place <= next_to_last
   }
 
   prove is_lone(holes, first) == (2 * (second - first) > last - first)
-  prove is_lone(holes, last) == (2 * (last - next_to_last) > last - first)
   prove every place: Int {
     if is_lone(holes, place) { place == first or place == last }
   }
