@@ -91,29 +91,40 @@ pub fn lone_place(holes: [Hole]) -> Int? {
 
   var places = holes.map(hole => hole.place).sorted()
   places.dedup()
-  prove every hole in holes { places.has(hole.place) }
-  prove every place in places {
+  if places.size < 3 { return none }
+
+  proof only_an_end_can_be_lone(holes, places)
+  (first, last) = (places[0], places[places.size - 1])
+  if 2 * (places[1] - first) > last - first { return first }
+  if 2 * (last - places[places.size - 2]) > last - first { return last }
+  none
+}
+
+proof fn only_an_end_can_be_lone(holes: [Hole], places: [Int]) {
+  require places.size >= 3
+  require every i in 0..places.size {
+    every j in 0..i { places[j] < places[i] }
+  }
+
+  require every hole in holes { places.has(hole.place) }
+  require every place in places {
     any hole in holes { hole.place == place }
   }
 
-  if places.size < 3 { return none }
-
-  (first, last) = (places[0], places[places.size - 1])
+  spec first = places[0]
   spec second = places[1]
   spec next_to_last = places[places.size - 2]
+  spec last = places[places.size - 1]
+  claim is_lone(holes, first) == (2 * (second - first) > last - first)
+  claim is_lone(holes, last) == (2 * (last - next_to_last) > last - first)
+  claim every place: Int {
+    if is_lone(holes, place) { place == first or place == last }
+  }
+
   prove first < second <= next_to_last < last
   prove any hole in holes { hole.place == first }
   prove any hole in holes { hole.place == last }
   prove every hole in holes {
     hole.place == first or hole.place == last or second <= hole.place <= next_to_last
   }
-
-  prove is_lone(holes, first) == (2 * (second - first) > last - first)
-  prove every place: Int {
-    if is_lone(holes, place) { place == first or place == last }
-  }
-
-  if 2 * (places[1] - first) > last - first { return first }
-  if 2 * (last - places[places.size - 2]) > last - first { return last }
-  none
 }
