@@ -49,6 +49,14 @@ test "a long tear ties the counts of holes across it, unless the measurements ar
   expect estimate_text(row, 0.01, usual).pitches() == [1.6]
 }
 
+test "a repeated position is a new measurement, so a list that's given twice may settle a tie" {
+  row = "0 1.6 32 33.6"
+  expect estimate_text(row, 0.022, usual) is :tied(_)
+  :chosen(once) = estimate_text(row, 0.01, usual) else panic("no pitch")
+  :chosen(twice) = estimate_text("{row} {row}", 0.022, usual) else panic("no pitch")
+  expect twice.pitch_error(0.022).is_near(once.pitch_error(0.022) / (2.0).sqrt(), 1e-12)
+}
+
 test "a rival between two steps of the scan ties, whatever the range" {
   row = "-0.128 1.445 3.195 4.589 6.009 7.723"
   range = PitchRange { ..usual, low: each(1.2, 1.3, 1.41) }
