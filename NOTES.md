@@ -1,14 +1,9 @@
 # Notes
 
 ## Open questions about the spec
-- **What if even the best pitch fits badly?** The spec only refuses on a tie, so the pitch is still
-  reported, but with a warning and an exit code of its own.
-- **What does the uncertainty mean?** It's taken as one standard deviation, the same for every hole.
-- **May the input be limited?** The spec gives no limits. These keep the arithmetic exact or finite,
-  and the search within memory, and anything past them is refused:
-  - A position is a plain decimal, within ±10^12 mm, with at most 20 places.
-  - The uncertainty and the pitches are from 0.000001 to 1,000,000 mm.
-  - The edge is at most 100,000 times the smallest pitch.
+- **Should a long tie always show the best reading's residuals?** Rule 8 gives the fourth column to
+  the lowest chi-square. With `--strays`, that may be a rival that sets aside more, and the best
+  reading may then have a row but no residuals. The ticket doesn't name rule 8, so it's kept.
 
 ## Rules that must always hold
 1. Moving the ruler's zero never changes the estimate.
@@ -23,9 +18,22 @@
    ruler's zero is.
 8. A tie always shows the residuals of a pitch whose printed chi-square is the lowest, and of its
    widest pitch.
+9. With `--strays N`, if at most N positions are false, and the true ones fit a pitch in my range
+   within their noise limit, a chosen pitch is never far from it.
+10. No more are set aside for a chosen pitch than it takes to fit, and its figures are those I'd get
+    by deleting the marked positions myself.
+11. Neither the ruler's zero nor the order of my positions changes which are set aside.
 
 ## Other rules
 The owner has decided these:
+- If even the best pitch fits badly, it's still reported, but with a warning and an exit code of its
+  own.
+- The uncertainty is one standard deviation, the same for every hole.
+- The input is limited, to keep the arithmetic exact or finite and the search within memory.
+  Anything past these is refused:
+  - A position is a plain decimal, within ±10^12 mm, with at most 20 places.
+  - The uncertainty and the pitches are from 0.000001 to 1,000,000 mm.
+  - The edge is at most 100,000 times the smallest pitch.
 - "Never stretch" has the two exceptions in rule 2. So if every other hole is lost and only the
   double is in range, the double is reported.
 - The side of the best pitch's own dip is distinct from half a hole on, even if it numbers the holes
@@ -45,6 +53,11 @@ The rest are the builder's choices:
 - A tie lists the best pitch, the best rival for each whole number of holes more or fewer along the
   edge, and the best nearer rival on each side, widest first. A rival may be the pitch just where
   its zone begins or ends.
+- With `--strays`, a zone's rival is sought at the fewest strays that let anything there fit. So a
+  nearer zone lists its outer end, which is far, only if that's its best reading. The far zone that
+  shares that end always has a row for it or for something better.
+- A rival may keep positions that are all on one hole. Only the best reading is refused for that.
+- The limit on the edge's length counts every position, even one that could be set aside.
 - A tie in which nothing fits gets the poor-fit warning, and still exits with 1.
 - A chosen pitch at an end of the range gets a warning, which doesn't change the exit code.
 - Two holes are given one degree of freedom in the test for a tie. The percentile is an
