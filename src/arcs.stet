@@ -67,6 +67,17 @@ fn rough_spreads(points: [Point], pitch: F64, kept: Int) -> List<F64> {
   spreads
 }
 
+// Returns every set of `count` offsets that could be the worst between two pitches, provided that
+// no position overtakes another on the way. Phases move evenly with the pitch, so the ends tell.
+pub fn steady_arcs(offsets: [F64], narrow: F64, wide: F64, count: Int) -> List<List<Int>>? {
+  points = in_circle_order(offsets, narrow)
+  for i, point in in_circle_order(offsets, wide) {
+    if point.index != points[i].index or point.turn != points[i].turn { return none }
+  }
+
+  List.filled_by(points.size, start => arc_before(points, start, count))
+}
+
 // Returns the items whose indexes aren't among those that are set aside.
 pub fn without<T: Copy>(items: [T], aside: [Int]) -> List<T> {
   var kept = List<T>()

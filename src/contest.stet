@@ -19,7 +19,7 @@ pub fn Contest.of(offsets: [F64], edge: Edge, range: PitchRange, best: Candidate
 // Whether every distinct pitch in the range is ruled out.
 pub spec fn Contest.has_no_rival(self, offsets: [F64]) -> Bool {
   every pitch: Length {
-    if @is_contender(pitch) { has_floor(offsets, pitch, @edge.ceiling(@best, pitch)) }
+    if @is_contender(pitch) { has_floor(offsets, pitch, @edge.ceiling(@best, pitch), 0) }
   }
 }
 
@@ -27,7 +27,7 @@ pub spec fn Contest.has_no_rival(self, offsets: [F64]) -> Bool {
 pub spec fn Contest.has_every_rival(self, offsets: [F64], shown: [Candidate]) -> Bool {
   every pitch: Length {
     if @is_contender(pitch) {
-      has_floor(offsets, pitch, @edge.ceiling(@best, pitch))
+      has_floor(offsets, pitch, @edge.ceiling(@best, pitch), 0)
         or any other in shown { @stands_for(offsets, other, pitch) }
     }
   }
@@ -55,10 +55,12 @@ spec fn Contest.stands_for(self, offsets: [F64], other: Candidate, pitch: Length
     zone.has(pitch) and zone.has(other.pitch)
   })
     and @edge.ceiling(@best, pitch) <= @edge.ceiling(@best, other.pitch)
-    and is_passed_over(offsets, pitch, other, @edge.ceiling(@best, pitch))
+    and is_passed_over(offsets, pitch, other, @edge.ceiling(@best, pitch), 0)
 }
 
 pub fn Contest.judge(self, survey: Survey) -> Verdict {
+  proved require survey.strays == 0
+
   claim @edge.far_ceiling(@best) returns _
   claim if result is :chosen(best) { identical(best, @best) and @has_no_rival(survey.offsets) }
   claim if @range.has(@best.pitch / 2.0) { result is :tied(_, _) }
@@ -67,7 +69,9 @@ pub fn Contest.judge(self, survey: Survey) -> Verdict {
       and not rivals.is_empty()
       and @is_real_tie(rivals)
       and @has_every_rival(survey.offsets, rivals)
-      and every rival in rivals { @range.has(rival.pitch) and is_scored(survey.offsets, rival) }
+      and every rival in rivals {
+        @range.has(rival.pitch) and is_scored(survey.offsets, rival, 0)
+      }
   }
 
   challengers = @challengers(survey)
@@ -108,8 +112,10 @@ proof fn dropping_losers_keeps_every_rival(
 
 // Returns the best pitch of each rival zone.
 fn Contest.challengers(self, survey: Survey) -> List<Candidate> {
+  proved require survey.strays == 0
+
   claim every other in result {
-    @is_contender(other.pitch) and is_scored(survey.offsets, other)
+    @is_contender(other.pitch) and is_scored(survey.offsets, other, 0)
   }
 
   claim every pitch: Length {

@@ -45,7 +45,7 @@ spec fn Fit.candidate(self) -> Candidate { Candidate { pitch: @pitch, squares: @
 
 // Whether the residuals and the chi-square are the ones that these holes have at the fit's pitch.
 spec fn Fit.is_of(self, offsets: [F64], edge: Edge) -> Bool {
-  is_scored(offsets, @candidate())
+  is_scored(offsets, @candidate(), 0)
     and identical(@holes, circle.wrap(offsets, @pitch))
     and identical(@chi_square, edge.chi_square(@candidate()))
     and @is_within_noise == edge.fits(@candidate())
@@ -53,8 +53,8 @@ spec fn Fit.is_of(self, offsets: [F64], edge: Edge) -> Bool {
 
 // Whether `best` is in the range, and no other pitch there scores better.
 spec fn is_best(offsets: [F64], range: PitchRange, best: Candidate) -> Bool {
-  range.has(best.pitch) and is_scored(offsets, best) and every pitch: Length {
-    if range.has(pitch) { has_floor(offsets, pitch, best.squares) }
+  range.has(best.pitch) and is_scored(offsets, best, 0) and every pitch: Length {
+    if range.has(pitch) { has_floor(offsets, pitch, best.squares, 0) }
   }
 }
 
@@ -83,7 +83,7 @@ pub fn estimate(positions: [Position], uncertainty: Length, range: PitchRange) -
     reach = Edge.of(measured, uncertainty).reach(fit.candidate(), search.place_spread(fit.holes))
     every pitch: Length {
       if range.has(pitch) and (pitch <= fit.pitch - reach or pitch >= fit.pitch + reach) {
-        has_floor(measured, pitch, fit.squares + 9.0 * (uncertainty * uncertainty))
+        has_floor(measured, pitch, fit.squares + 9.0 * (uncertainty * uncertainty), 0)
       }
     }
   }
@@ -152,6 +152,7 @@ proof fn no_rival_is_out_of_reach(offsets: [F64], contest: Contest) {
         offsets,
         pitch,
         contest.best.squares + 9.0 * (contest.edge.uncertainty * contest.edge.uncertainty),
+        0,
       )
     }
   }
@@ -184,7 +185,7 @@ fn is_one_hole(offsets: [F64], candidate: Candidate) -> Bool {
 
 // The widest pitch comes first.
 fn describe_all(offsets: [F64], edge: Edge, candidates: [Candidate]) -> List<Fit> {
-  proved require every candidate in candidates { is_scored(offsets, candidate) }
+  proved require every candidate in candidates { is_scored(offsets, candidate, 0) }
 
   claim result.size == candidates.size
   claim every fit in result { fit.pitch <= result[0].pitch }
@@ -202,7 +203,7 @@ fn describe_all(offsets: [F64], edge: Edge, candidates: [Candidate]) -> List<Fit
 
 fn describe(offsets: [F64], edge: Edge, candidate: Candidate) -> Fit {
   claim identical(result.candidate(), candidate)
-  claim if is_scored(offsets, candidate) { result.is_of(offsets, edge) }
+  claim if is_scored(offsets, candidate, 0) { result.is_of(offsets, edge) }
 
   Fit {
     pitch: candidate.pitch,
@@ -250,7 +251,7 @@ pub proof fn missing_holes_never_stretch(
     offsets = ruler.offsets(positions)
     edge = Edge.of(offsets, uncertainty)
     not edge.is_far(fit.candidate(), true_pitch)
-      or has_floor(offsets, true_pitch, edge.noise_limit() * (uncertainty * uncertainty))
+      or has_floor(offsets, true_pitch, edge.noise_limit() * (uncertainty * uncertainty), 0)
   }
 
   if estimate(positions, uncertainty, range) returns :chosen(fit) {
@@ -260,7 +261,7 @@ pub proof fn missing_holes_never_stretch(
     edge = Edge.of(offsets, uncertainty)
     prove Contest.of(offsets, edge, range, fit.candidate()).has_no_rival(offsets)
     prove if edge.is_far(fit.candidate(), true_pitch) {
-      has_floor(offsets, true_pitch, edge.far_ceiling(fit.candidate()))
+      has_floor(offsets, true_pitch, edge.far_ceiling(fit.candidate()), 0)
     }
   }
 }

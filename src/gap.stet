@@ -5,7 +5,12 @@
 // either end of a gap, since that's the least of them. So inside the gap, none is below the one
 // parabola that goes through those three points. If both ends number the holes alike, that one is
 // the score itself, and its bottom is the least-squares pitch.
+//
+// That floor holds with strays set aside too, since the kept offsets' spread is less than that of
+// them all, and a lower start only raises a parabola inside the gap. But it no longer meets the
+// score.
 import math
+import ./arcs
 import ./circle
 import ./search { Candidate }
 
@@ -50,15 +55,42 @@ pub fn Gap.floor(self, extent: Extent) -> Candidate {
   Candidate { pitch, squares: squares + 2.0 * extent.rounding(squares) }
 }
 
-// Whether `pitch` lies between two scored pitches, and the floor there is `least` or more.
-pub spec fn has_floor(offsets: [F64], pitch: F64, least: F64) -> Bool {
-  any gap: Gap { is_floor(offsets, gap, least) and gap.has(pitch) }
+// Returns a floor that does meet the score with strays set aside, if the gap is narrow enough to
+// have one: the lowest of the floors of each set that could be kept. Without it, a search would
+// hardly end where the kept positions are all one hole, and so score the same at every pitch.
+pub fn Gap.close_floor(self, offsets: [F64], strays: Int) -> Candidate? {
+  claim if strays == 0 { result is none }
+  claim if @narrow.pitch <= @wide.pitch and result is some(floor) { @has(floor.pitch) }
+
+  if strays == 0 { return none }
+  var lowest = if @narrow.squares < @wide.squares { @narrow } else { @wide }
+  for aside in try arcs.steady_arcs(offsets, @narrow.pitch, @wide.pitch, strays) {
+    kept = arcs.without(offsets, aside)
+    own = Gap { narrow: search.score(kept, @narrow.pitch), wide: search.score(kept, @wide.pitch) }
+
+    // The kept offsets are still measured from the first of all, and round accordingly.
+    floor = own.floor(Extent { ..Extent.of(kept), span: search.span(offsets) })
+    if @narrow.pitch < floor.pitch < @wide.pitch and floor.squares < lowest.squares {
+      lowest = floor
+    }
+  }
+
+  lowest
 }
 
-pub spec fn is_floor(offsets: [F64], gap: Gap, least: F64) -> Bool {
-  search.is_scored(offsets, gap.narrow)
-    and search.is_scored(offsets, gap.wide)
+// Whether `pitch` lies between two scored pitches, and the floor there is `least` or more.
+pub spec fn has_floor(offsets: [F64], pitch: F64, least: F64, strays: Int) -> Bool {
+  any gap: Gap { is_floor(offsets, gap, least, strays) and gap.has(pitch) }
+}
+
+pub spec fn is_floor(offsets: [F64], gap: Gap, least: F64, strays: Int) -> Bool {
+  search.is_scored(offsets, gap.narrow, strays)
+    and search.is_scored(offsets, gap.wide, strays)
     and Extent.of(offsets) returns _
     and gap.floor(Extent.of(offsets)) returns _
-    and gap.floor(Extent.of(offsets)).squares >= least
+    and (gap.floor(Extent.of(offsets)).squares >= least
+      or (strays != 0
+        and gap.close_floor(offsets, strays) returns _
+        and gap.close_floor(offsets, strays) is some(floor)
+        and floor.squares >= least))
 }

@@ -1,8 +1,8 @@
 import random
 import ./search { Length }
 
-fn between(offsets: [F64], narrow: Length, wide: Length) -> Gap {
-  Gap { narrow: search.score(offsets, narrow), wide: search.score(offsets, wide) }
+fn between(offsets: [F64], narrow: Length, wide: Length, strays: Int = 0) -> Gap {
+  Gap { narrow: search.score(offsets, narrow, strays), wide: search.score(offsets, wide, strays) }
 }
 
 test "where both ends number the holes alike, the floor is the least-squares fit" {
@@ -17,14 +17,17 @@ test "on a slope, or with no width, the floor is the lower end" {
   expect between(offsets, narrow, wide).floor(Extent.of(offsets)) == search.score(offsets, lower)
 }
 
-// Expects no pitch in the gap to score under its floor: not its lowest point, nor 40 others.
-fn expect_sound(offsets: [F64], narrow: Length, wide: Length) {
+// Expects no pitch in the gap to score under either floor: not their lowest points, nor 40 others.
+fn expect_sound(offsets: [F64], narrow: Length, wide: Length, strays: Int) {
   extent = Extent.of(offsets)
-  floor = between(offsets, narrow, wide).floor(extent)
-  least = floor.squares - 2.0 * extent.rounding(floor.squares)
-  expect search.score(offsets, floor.pitch).squares >= least
-  for step in 0..40 {
-    expect search.score(offsets, narrow + (wide - narrow) * F64(step) / 40.0).squares >= least
+  gap = between(offsets, narrow, wide, strays)
+  rough = gap.floor(extent)
+  pitches = List.filled_by(40, step => narrow + (wide - narrow) * F64(step) / 40.0)
+  scores = pitches.map(pitch => search.score(offsets, pitch, strays).squares)
+  for floor in [rough, gap.close_floor(offsets, strays) else rough] {
+    least = floor.squares - 2.0 * extent.rounding(floor.squares)
+    expect search.score(offsets, floor.pitch, strays).squares >= least
+    expect scores.all(squares => squares >= least)
   }
 }
 
@@ -42,6 +45,20 @@ test "no pitch in a gap scores under its floor, at any scale" (seed: u32) {
 
     width = (10.0).pow(-15.0 * rng.float().powi(3)) * pitch / 2.0
     narrow = pitch - 1.5 * width * rng.float()
-    expect_sound(offsets, narrow, narrow + width)
+    expect_sound(offsets, narrow, narrow + width, 0)
+
+    // Up to three are set aside, and there may be fewer false positions than that, or more.
+    false_ones = List.filled_by(rng.below(5), _ => F64(places) * pitch * rng.float())
+    nicked = (offsets + false_ones).sorted()
+    if nicked.size > 4 {
+      expect_sound(nicked, narrow, narrow + width, rng.between(1, min(nicked.size - 4, 3)))
+    }
   }
+}
+
+test "a narrow gap's close floor is the least-squares fit of the kept positions" {
+  offsets = [0.0, 1.63, 4.78, 6.42, 8.8]
+  floor = between(offsets, 1.598, 1.601, 1).close_floor(offsets, 1) else panic("it's too wide")
+  expect floor.pitch.is_near(1.599, 1e-12) and floor.squares.is_near(0.001465, 1e-12)
+  expect between(offsets, 1.55, 1.7, 1).close_floor(offsets, 1) is none
 }

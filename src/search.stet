@@ -1,5 +1,6 @@
 // Tries pitches across the whole range, and scores each by how tightly the holes cluster.
 import math
+import ./arcs
 import ./circle { Hole }
 
 // From one pitch of the scan to the next, the last hole slips at most 1/32 of a turn against the
@@ -49,12 +50,14 @@ pub fn is_searchable(offsets: [F64], range: PitchRange) -> Bool {
 }
 
 // Scores pitches across the whole range, widest first.
-pub fn scan(offsets: [F64], range: PitchRange) -> List<Candidate> {
+pub fn scan(offsets: [F64], range: PitchRange, strays: Int) -> List<Candidate> {
   require is_searchable(offsets, range)
 
-  claim every candidate in result { range.has(candidate.pitch) and is_scored(offsets, candidate) }
+  claim every candidate in result {
+    range.has(candidate.pitch) and is_scored(offsets, candidate, strays)
+  }
 
-  scan_pitches(span(offsets), range).map(pitch => score(offsets, pitch))
+  scan_pitches(span(offsets), range).map(pitch => score(offsets, pitch, strays))
 }
 
 // The steps are even in turns per millimeter, and both ends of the range are included.
@@ -72,17 +75,24 @@ fn scan_pitches(span: F64, range: PitchRange) -> List<Length> {
   pitches
 }
 
-pub fn score(offsets: [F64], pitch: Length) -> Candidate {
+// Scores the pitch, with the `strays` offsets that fit it worst set aside.
+pub fn score(offsets: [F64], pitch: Length, strays: Int = 0) -> Candidate {
   claim identical(result.pitch, pitch)
 
-  Candidate { pitch, squares: circle.sum_of_squares(circle.wrap(offsets, pitch)) }
+  holes = if strays == 0 {
+    circle.wrap(offsets, pitch)
+  } else {
+    circle.wrap(arcs.without(offsets, arcs.worst(offsets, pitch, strays)), pitch)
+  }
+
+  Candidate { pitch, squares: circle.sum_of_squares(holes) }
 }
 
 // Whether the candidate's score is the one that its pitch really gets.
-pub spec fn is_scored(offsets: [F64], candidate: Candidate) -> Bool {
+pub spec fn is_scored(offsets: [F64], candidate: Candidate, strays: Int) -> Bool {
   not offsets.is_empty()
-    and score(offsets, candidate.pitch) returns _
-    and identical(score(offsets, candidate.pitch), candidate)
+    and score(offsets, candidate.pitch, strays) returns _
+    and identical(score(offsets, candidate.pitch, strays), candidate)
 }
 
 // Returns the sum of the places' squared distances from their mean.

@@ -1,4 +1,5 @@
 import random
+import ./arcs
 
 const usual = PitchRange { low: 1.2, high: 2.2 }
 
@@ -42,4 +43,22 @@ test "the scan's step doesn't change the best score" (seed: u32) {
     pitch = zone.low + (zone.high - zone.low) * F64(step) / 200.0
     expect search.score(survey.offsets, pitch).squares >= best.squares - 1e-9
   }
+}
+
+test "with strays, the best is that of the best set to keep" (seed: u32) {
+  var rng = random.new(seed)
+  offsets = List.filled_by(6, i => if i == 0 { 0.0 } else { 10.0 * rng.float() }).sorted()
+  var least = F64.infinity()
+  for second in 0..6 {
+    for first in 0..second {
+      least = min(least, best_of(arcs.without(offsets, [first, second]), usual).squares)
+    }
+  }
+
+  expect Survey(offsets, usual, 2).best_in(usual, F64.infinity()).squares.is_near(least, 1e-12)
+}
+
+test "the search ends where the kept positions are one hole, and every pitch scores the same" {
+  best = Survey([0.0, 0.01, 0.02, 0.03, 0.04, 0.6], usual, 2).best_in(usual, F64.infinity())
+  expect best.squares.is_near(0.0005, 1e-12)
 }
