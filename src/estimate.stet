@@ -9,16 +9,25 @@ import ./verdict { Edge, is_among }
 
 const gauge_length = 20.0  // A gauge counts the holes in two centimeters.
 
+// A position that's set aside.
+pub data Stray {
+  index: Int,     // among all the positions, in order along the edge
+  residual: F64,  // from the nearest ideal hole
+}
+
+// All but `strays` goes by the kept positions alone.
 pub data Fit {
   pitch: Length,
   squares: Squares,
   holes: List<Hole>,  // in order along the edge
   chi_square: F64,
   is_within_noise: Bool,
+  strays: List<Stray> = [],
 }
 
 pub table Problem | message: LogLine {
   too_few_holes   | "it takes at least two positions to show a spacing"
+  too_few_to_keep | "--strays N takes at least N + 4 positions"
   one_hole        | "the positions are too close together to be separate holes at these pitches"
   too_long        | "the edge is over 100,000 times the smallest pitch, which is too much to search"
 }
@@ -41,7 +50,7 @@ pub fn Fit.gauge_error(self, uncertainty: Length) -> F64 {
   @gauge() * @pitch_error(uncertainty) / @pitch
 }
 
-spec fn Fit.candidate(self) -> Candidate { Candidate { pitch: @pitch, squares: @squares } }
+pub fn Fit.candidate(self) -> Candidate { Candidate { pitch: @pitch, squares: @squares } }
 
 // Whether the residuals and the chi-square are the ones that these holes have at the fit's pitch.
 spec fn Fit.is_of(self, offsets: [F64], edge: Edge) -> Bool {
@@ -201,7 +210,7 @@ fn describe_all(offsets: [F64], edge: Edge, candidates: [Candidate]) -> List<Fit
   widest_first.map(candidate => describe(offsets, edge, candidate))
 }
 
-fn describe(offsets: [F64], edge: Edge, candidate: Candidate) -> Fit {
+pub fn describe(offsets: [F64], edge: Edge, candidate: Candidate) -> Fit {
   claim identical(result.candidate(), candidate)
   claim if is_scored(offsets, candidate, 0) { result.is_of(offsets, edge) }
 

@@ -77,6 +77,15 @@ pub fn offsets(positions: [Position]) -> List<F64> {
   positions.map(position => millimeters(position - lowest)).sorted()
 }
 
+// Moves the ruler's zero to the lowest position, and puts them in rising order. The edge has to be
+// short enough for its far end to be a position.
+pub fn from_lowest(positions: [Position]) -> List<Position> {
+  claim result.size == positions.size
+
+  lowest = positions.min() else return []
+  positions.map(position => Position(position - lowest)).sorted()
+}
+
 // Whether `shifted` holds the same holes as `positions`, read from another zero.
 pub spec fn is_shifted(positions: [Position], shifted: [Position], shift: i128) -> Bool {
   shifted.size == positions.size

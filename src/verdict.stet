@@ -40,6 +40,13 @@ fn Edge.with_room(self, squares: F64) -> Squares {
   squares + room
 }
 
+// Returns the sum of squares under which the noise may explain a pitch's residuals.
+pub fn Edge.noise_ceiling(self) -> Squares {
+  claim result >= @noise_limit() * (@uncertainty * @uncertainty)
+
+  @with_room(@noise_limit() * (@uncertainty * @uncertainty))
+}
+
 // Returns the sum of squares under which any distinct pitch fits as well as `best`.
 pub fn Edge.near_ceiling(self, best: Candidate) -> Squares {
   claim result >= best.squares + 9.0 * (@uncertainty * @uncertainty)
@@ -56,7 +63,7 @@ pub fn Edge.far_ceiling(self, best: Candidate) -> Squares {
   claim result >= @noise_limit() * (@uncertainty * @uncertainty)
   claim result >= @near_ceiling(best)
 
-  max(@with_room(@noise_limit() * (@uncertainty * @uncertainty)), @near_ceiling(best))
+  max(@noise_ceiling(), @near_ceiling(best))
 }
 
 // Returns the sum of squares under which `pitch`, if it's distinct, fits as well as `best`.

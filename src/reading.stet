@@ -1,0 +1,68 @@
+// A reading is a pitch with some positions set aside. This finds the best one, and its figures.
+//
+// The search only says which positions to set aside. The figures then come from the plain estimate
+// of the rest, just as if the strays had been deleted.
+import ./arcs
+import ./estimate { Estimate, Fit, Stray, estimate }
+import ./ruler { Position }
+import ./search { Length, PitchRange }
+import ./survey { Survey }
+import ./verdict { Edge }
+
+// The positions are in rising order, and any of them may be false.
+pub data Row { positions: List<Position>, uncertainty: Length, range: PitchRange }
+
+pub data Best {
+  aside: List<Int>,  // the indexes of the strays
+  fit: Fit,
+  alone: Estimate,  // what the kept positions give by themselves, which includes `fit`
+}
+
+pub type Finding = sound(Best) | one_hole | unsound
+
+// Returns a survey for each count of strays, from none to `most`.
+pub fn Row.surveys(self, most: Int) -> List<Survey> {
+  offsets = ruler.offsets(@positions)
+  List.filled_by(most + 1, strays => Survey(offsets, @range, strays))
+}
+
+// Returns the edge by which a survey's scores are judged. It has as many positions as are kept, but
+// the span of them all, since that's what the scores' rounding goes by.
+pub fn Row.edge_for(self, survey: Survey) -> Edge {
+  Edge { ..Edge.of(survey.offsets, @uncertainty), hole_count: survey.offsets.size - survey.strays }
+}
+
+pub fn Row.kept_offsets(self, aside: [Int]) -> List<F64> {
+  ruler.offsets(arcs.without(@positions, aside))
+}
+
+// Returns the survey's reading with the lowest chi-square, if that's sound.
+pub fn Row.best_in(self, survey: Survey) -> Finding {
+  ceiling = @edge_for(survey).noise_ceiling()
+  found = survey.best_in(@range, ceiling)
+  if found.squares >= ceiling { return :unsound }
+
+  aside = arcs.worst(survey.offsets, found.pitch, survey.strays)
+  alone = estimate(arcs.without(@positions, aside), @uncertainty, @range)
+  fit = match alone {
+    :chosen(chosen) => chosen
+    :tied(fits) => fits.min_by(tied => tied.squares) else panic("a tie has pitches")
+    :unusable(:one_hole) => return :one_hole
+    :unusable(_) => panic("enough positions are kept, and they span no more than they all do")
+  }
+
+  // The ceiling has room for rounding, so the kept positions' own chi-square decides.
+  if fit.is_within_noise { :sound(Best { aside, fit, alone }) } else { :unsound }
+}
+
+// Adds the strays to a fit of the other positions.
+pub fn Row.marked(self, fit: Fit, aside: [Int]) -> Fit {
+  offsets = ruler.offsets(@positions)
+  first_ideal = arcs.without(offsets, aside)[0] - fit.holes[0].residual
+  strays = aside.map(index => {
+    distance = offsets[index] - first_ideal
+    Stray { index, residual: distance - (distance / fit.pitch).round() * fit.pitch }
+  })
+
+  Fit { ..fit, strays }
+}
