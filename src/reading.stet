@@ -3,7 +3,7 @@
 // The search only says which positions to set aside. The figures then come from the plain estimate
 // of the rest, just as if the strays had been deleted.
 import ./arcs
-import ./estimate { Estimate, Fit, Stray, estimate }
+import ./estimate { Estimate, Fit, Stray, describe, estimate }
 import ./ruler { Position }
 import ./search { Length, PitchRange }
 import ./survey { Survey }
@@ -53,6 +53,13 @@ pub fn Row.best_in(self, survey: Survey) -> Finding {
 
   // The ceiling has room for rounding, so the kept positions' own chi-square decides.
   if fit.is_within_noise { :sound(Best { aside, fit, alone }) } else { :unsound }
+}
+
+// Returns the figures of the reading that sets aside the `strays` positions that fit `pitch` worst.
+pub fn Row.fit_at(self, pitch: Length, strays: Int) -> Fit {
+  aside = arcs.worst(ruler.offsets(@positions), pitch, strays)
+  kept = @kept_offsets(aside)
+  @marked(describe(kept, Edge.of(kept, @uncertainty), search.score(kept, pitch)), aside)
 }
 
 // Adds the strays to a fit of the other positions.

@@ -1,0 +1,68 @@
+const usual = PitchRange { low: 1.2, high: 2.2 }
+
+fn estimate_text(text: Str, most: Allowance, range: PitchRange = usual) -> Estimate {
+  estimate_with_strays(ruler.parse_positions(text), 0.03, range, most)
+}
+
+// Returns each pitch that the user would see, to the micrometer, and the indexes of its strays.
+fn readings(result: Estimate) -> List<(F64, List<Int>)> {
+  fits = match result {
+    :chosen(fit) => List.filled(1, fit)
+    :tied(tied) => tied
+    :unusable(problem) => panic("the edge was refused: {problem.message}")
+  }
+
+  fits.map(fit => (fit.pitch.round_to(3), fit.strays.map(stray => stray.index)))
+}
+
+test "no more are set aside than it takes" {
+  expect readings(estimate_text("0 1.6 3.2 4.8 6.4 8 9.6 11.2", each(1, 2, 3))) == [(1.6, [])]
+  expect readings(estimate_text("0 1.6 3.2 4.8 5.3 6.4 8 9.6", each(1, 2, 3))) == [(1.6, [4])]
+}
+
+test "a repeated false position counts each time" {
+  row = "0 1.6 3.2 4.8 5.3 5.3 6.4 8 9.6"
+  expect estimate_text(row, 1) == estimate_text(row, 0)
+  expect readings(estimate_text(row, 2)) == [(1.6, [4, 5])]
+}
+
+test "a nick that only the half explains doesn't get the half chosen" {
+  row = "0 1.6 3.2 4.8 5.6 6.4 8 9.6"
+  range = PitchRange { ..usual, low: 0.7 }
+  expect readings(estimate_text(row, 0, range)) == [(0.8, [])]
+  expect readings(estimate_text(row, 1, range)) == [(1.6, [4]), (0.8, [])]
+}
+
+test "a pitch ties with its half, with the same stray set aside" {
+  result = estimate_text("0 1.6 3.2 4.8 5.2 6.4 8 9.6", 1, PitchRange { ..usual, low: 0.8 })
+  expect readings(result) == [(1.6, [4]), (0.8, [4])]
+}
+
+test "a nearer pitch ties if it sets aside as many, even if they're others" {
+  // Either of the last two may be the hole, and each pulls the pitch its own way.
+  result = estimate_text("0 1.6 3.2 4.8 15.85 16.15", 1, PitchRange { low: 1.56, high: 1.64 })
+  expect readings(result) == [(1.616, [4]), (1.584, [5])]
+}
+
+test "a nearer pitch doesn't tie by setting aside more" {
+  result = estimate_text("0 1.6 3.2 4.8 16.35", 1, PitchRange { low: 1.59, high: 1.66 })
+  expect readings(result) == [(1.638, [])]
+}
+
+test "if no reading is sound, the estimate is the one without strays" {
+  row = each("0 1.6 2.1 3.2 4.8 6.4 7 8 9.6", "5 5.2 5.3 5.4 5.5")
+  expect estimate_text(row, 1) == estimate(ruler.parse_positions(row), 0.03, usual)
+}
+
+test "it takes four positions more than may be set aside" {
+  most: Allowance = each(1, 2, 3)
+  holes = ["0", "1.6", "3.2", "4.8", "6.4", "8", "9.6"]
+  expect estimate_text(holes[..each(0, 1, most + 3)].join(" "), most) == :unusable(:too_few_to_keep)
+  expect estimate_text(holes[..most + 4].join(" "), most) is not :unusable(_)
+}
+
+test "one hole and too long an edge are refused, as they are without strays" {
+  expect estimate_text(each("5 5 5 5 5", "5 5.01 5.02 5.03 5.6"), 1) == :unusable(:one_hole)
+  far_end = each("120001", "1000000000000")
+  expect estimate_text("-{far_end} 0 1.6 3.2 {far_end}", 1) == :unusable(:too_long)
+}
