@@ -1,10 +1,10 @@
 // The command: reads the options and the positions, prints the report and picks the exit code.
 import cli
 import io
-import ./estimate
 import ./report { Report }
 import ./ruler { Position }
 import ./search { Length, PitchRange }
+import ./strays { Allowance, estimate_with_strays }
 
 // Estimates a stamp's perforation pitch and gauge from the positions of holes along one edge.
 // All lengths are in millimeters.
@@ -13,13 +13,15 @@ data Options {
   uncertainty: Length,    // the standard deviation of each position
   min_pitch: Length,      // the smallest plausible spacing between holes
   max_pitch: Length,      // the largest plausible spacing between holes
+  strays: Allowance = 0,  // how many of the positions may be false
 } where min_pitch <= max_pitch, "--min-pitch is above --max-pitch"
 
 Options is cli.Cli {
   file as "FILE",
   uncertainty as "-u --uncertainty MM",
   min_pitch as "--min-pitch MM",
-  max_pitch as "--max-pitch MM"
+  max_pitch as "--max-pitch MM",
+  strays as "--strays N"
 }
 
 table Exit    | code: u8 {
@@ -45,24 +47,25 @@ fn print(text: Str, exit: Exit) -> u8 {
 
 fn main() -> u8 {
   // The estimate gets all the positions that were read, with the options that were given.
-  claim before estimate.estimate(given, uncertainty, within) {
+  claim before estimate_with_strays(given, uncertainty, within, most) {
     (any read_positions(_) returned all_read { identical(all_read, given) })
       and any cli.read<Options>(_, _, _, _, _) returned asked {
         uncertainty == asked.uncertainty
           and within.low == asked.min_pitch
           and within.high == asked.max_pitch
+          and most == asked.strays
       }
   }
 
   // The report is given the estimate's own verdict, with all of its pitches.
   claim before Report.chosen(_, shown) {
-    any estimate.estimate(_, _, _) returned found {
+    any estimate_with_strays(_, _, _, _) returned found {
       found is :chosen(fit) and identical(fit, shown)
     }
   }
 
   claim before Report.tied(_, shown) {
-    any estimate.estimate(_, _, _) returned found {
+    any estimate_with_strays(_, _, _, _) returned found {
       found is :tied(fits) and identical(fits, shown)
     }
   }
@@ -82,8 +85,8 @@ fn main() -> u8 {
   }
 
   range = PitchRange { low: options.min_pitch, high: options.max_pitch }
-  page = Report(positions, options.uncertainty, range)
-  match estimate.estimate(positions, options.uncertainty, range) {
+  page = Report(positions, options.uncertainty, range, options.strays)
+  match estimate_with_strays(positions, options.uncertainty, range, options.strays) {
     :chosen(fit) => print(page.chosen(fit), if fit.is_within_noise { :chosen } else { :poor_fit })
     :tied(fits) => print(page.tied(fits), :tied)
     :unusable(problem) => refuse(:bad_input, problem.message)

@@ -49,6 +49,28 @@ test "a lone hole gets a warning, and leaves the exit code as it was" with scena
   })
 }
 
+test "with strays, the exit code is the best reading's, or as without them if none is sound"
+    with scenarios {
+  (input, exit_code) = each(
+    ("10.02 11.58 13.21 16.43 17.98 20.31 22.81 24.38 26.01", 0),
+    ("0.97 2.62 7.37 12.19 15.81 17.02", 1),
+    ("0.02 1.58 2.13 3.21 4.79 6.41 7.02 8.02 9.59", 4),
+  )
+  with_tool(() => {
+    result = run_command("{usual} --strays 1", input: input)
+    expect result.exit_code == exit_code and result.stderr == ""
+    expect run_command("{usual} --strays 0", input: input) == run_command(usual, input: input)
+  })
+}
+
+test "too few positions for the strays exit with 2, but none are needed for 0" with scenarios {
+  with_tool(() => {
+    expect run_command("{usual} --strays 2", input: each("", "0 1.6 3.2 4.8 6.4"))
+      == refusal("--strays N takes at least N + 4 positions")
+    expect run_command("{usual} --strays 0", input: "0 1.6").exit_code == 0
+  })
+}
+
 test "moving the ruler's zero changes only the positions that are shown" with scenarios {
   with_tool(() => {
     before = run_command(usual, input: edge).stdout
@@ -78,6 +100,11 @@ test "bad options exit with 2, and the message names the option" with scenarios 
     ("-u 0.03 --min-pitch -1 --max-pitch 2", "--min-pitch"),
     ("-u 0.03 --min-pitch 1 --max-pitch inf", "--max-pitch"),
     ("-u 0.03 --min-pitch 2 --max-pitch 1", "--min-pitch is above --max-pitch"),
+    ("{usual} --strays 4", "--strays"),
+    ("{usual} --strays -1", "--strays"),
+    ("{usual} --strays 1.5", "--strays"),
+    ("{usual} --strays one", "--strays"),
+    ("{usual} --strays", "--strays"),
   )
   with_tool(() => {
     result = run_command("edge {options}")

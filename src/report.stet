@@ -4,13 +4,25 @@ import ./circle
 import ./estimate { Fit }
 import ./ruler { Position }
 import ./search { Length, PitchRange }
+import ./strays { Allowance }
 
 const max_residual_tables = 4  // More wouldn't fit side by side in 80 columns.
+const strays_column = 3        // in a tie's table of pitches
 
-pub type Report { positions: List<Position>, uncertainty: Length, range: PitchRange }
+pub type Report {
+  positions: List<Position>,
+  uncertainty: Length,
+  range: PitchRange,
+  most_strays: Allowance,
+}
 
-pub fn Report.new(positions: [Position], uncertainty: Length, range: PitchRange) -> Report {
-  Report { positions: positions.sorted(), uncertainty, range }
+pub fn Report.new(
+  positions: [Position],
+  uncertainty: Length,
+  range: PitchRange,
+  most_strays: Allowance,
+) -> Report {
+  Report { positions: positions.sorted(), uncertainty, range, most_strays }
 }
 
 pub fn Report.chosen(self, fit: Fit) -> Text {
@@ -22,17 +34,23 @@ pub fn Report.chosen(self, fit: Fit) -> Text {
 
   pitch_error = rounded_up(fit.pitch_error(@uncertainty), @length_places())
   gauge_error = rounded_up(fit.gauge_error(@uncertainty), @gauge_places())
+  strays_line = if @counts_strays([fit]) {
+    "Strays        {fit.strays.size} set aside\n"
+  } else {
+    ""
+  }
+
   summary = """
     Pitch         {@length(fit.pitch)} ± {pitch_error} mm
     Gauge         {@gauge(fit.gauge())} ± {gauge_error} holes in 2 cm
     Holes         {circle.count_measured(fit.holes)} measured, {circle.count_missing(fit.holes)} missing
-    RMS residual  {@length(fit.rms_residual())} mm
+    {strays_line}RMS residual  {@length(fit.rms_residual())} mm
     Chi-square    {chi_square_text(fit)}
 
     """
 
   var sections: List<Text> = [summary]
-  if not fit.is_within_noise { sections.push(poor_fit_warning) }
+  if not fit.is_within_noise { sections.push(@poor_fit_warning()) }
   if fit.pitch == @range.low or fit.pitch == @range.high { sections.push(range_end_warning) }
   if circle.lone_place(fit.holes) is some(place) { sections.push(lone_hole_warning(place)) }
   sections.push(@residual_table([fit]))
@@ -54,7 +72,7 @@ pub fn Report.tied(self, fits: [Fit]) -> Text {
 
   heading = "No pitch chosen: {fits.size} pitches can't be told apart at this uncertainty.\n"
   var sections: List<Text> = [heading, @pitch_table(fits)]
-  if not fits.any(fit => fit.is_within_noise) { sections.push(poor_fit_warning) }
+  if not fits.any(fit => fit.is_within_noise) { sections.push(@poor_fit_warning()) }
 
   shown = pick_for_residuals(fits)
   pitches = shown.map(fit => @length(fit.pitch)).join(", ")
@@ -85,11 +103,21 @@ spec fn prints_lowest(fit: Fit, fits: [Fit]) -> Bool {
   }
 }
 
-const poor_fit_warning = """
-  Warning: poor fit. The residuals are larger than the uncertainty explains.
-  Look for a stray position, or try a wider range of pitches.
+// Strays are counted if any may be set aside, and a reading is sound.
+fn Report.counts_strays(self, fits: [Fit]) -> Bool {
+  @most_strays > 0 and fits.any(fit => fit.is_within_noise)
+}
 
-  """
+fn Report.poor_fit_warning(self) -> Text {
+  warning = """
+    Warning: poor fit. The residuals are larger than the uncertainty explains.
+    Look for a stray position, or try a wider range of pitches.
+
+    """
+
+  if @most_strays == 0 { return warning }
+  "{warning}Setting aside up to {@most_strays} wouldn't make it fit.\n"
+}
 
 const range_end_warning =
   "Warning: this pitch is at an end of the range. A better one may lie outside.\n"
@@ -103,15 +131,22 @@ fn lone_hole_warning(place: Int) -> Text {
 }
 
 fn Report.pitch_table(self, fits: [Fit]) -> Text {
-  var rows: List<List<Text>> = [["Pitch (mm)", "Gauge", "Missing", "RMS residual", "Chi-square"]]
+  var rows: List<List<Text>> = [
+    ["Pitch (mm)", "Gauge", "Missing", "Strays", "RMS residual", "Chi-square"],
+  ]
   for fit in fits {
     rows.push([
       @length(fit.pitch),
       @gauge(fit.gauge()),
       "{circle.count_missing(fit.holes)}",
+      "{fit.strays.size}",
       @length(fit.rms_residual()),
       chi_square_text(fit),
     ])
+  }
+
+  if not @counts_strays(fits) {
+    for edit row in rows { _ = row.remove(strays_column) }
   }
 
   right_aligned(rows)
@@ -125,15 +160,21 @@ fn Report.residual_table(self, fits: [Fit]) -> Text {
   var rows: List<List<Text>> = [heading]
   for i, position in @positions {
     var row: List<Text> = [ruler.format_position(position, @length_places())]
-    for fit in fits {
-      hole = fit.holes[i]
-      row.append(["{hole.place + 1}", with_sign(hole.residual, @length_places())])
-    }
-
+    for fit in fits { row.append(@hole_cells(fit, i)) }
     rows.push(row)
   }
 
   right_aligned(rows)
+}
+
+// Returns the hole and the residual of the position that's at `index` along the edge.
+fn Report.hole_cells(self, fit: Fit, index: Int) -> List<Text> {
+  if fit.strays.first_where(stray => stray.index == index) is some(stray) {
+    return ["stray", with_sign(stray.residual, @length_places())]
+  }
+
+  hole = fit.holes[index - fit.strays.count(stray => stray.index < index)]
+  ["{hole.place + 1}", with_sign(hole.residual, @length_places())]
 }
 
 fn right_aligned(rows: [List<Text>]) -> Text {

@@ -1,11 +1,17 @@
-import ./estimate
+import ./strays { estimate_with_strays }
 
 // Reports on the positions, for pitches from `low` to `high`.
-fn report_on(text: Str, uncertainty: Length = 0.03, low: Length = 1.2, high: Length = 2.2) -> Text {
+fn report_on(
+  text: Str,
+  uncertainty: Length = 0.03,
+  low: Length = 1.2,
+  high: Length = 2.2,
+  most: Allowance = 0,
+) -> Text {
   positions = ruler.parse_positions(text)
   range = PitchRange { low, high }
-  report = Report(positions, uncertainty, range)
-  match estimate.estimate(positions, uncertainty, range) {
+  report = Report(positions, uncertainty, range, most)
+  match estimate_with_strays(positions, uncertainty, range, most) {
     :chosen(fit) => report.chosen(fit)
     :tied(fits) => report.tied(fits)
     :unusable(problem) => panic("the edge was refused: {problem.message}")
@@ -254,4 +260,179 @@ test "the best pitch's residuals are shown once, whichever row it's in" {
     (2.2, "1.9984, 1.8814, 1.7772, 1.6000"),
   )
   expect report_on("0 1.6 32 33.6", 0.12, 1.4, high).contains("Residuals at {pitches} mm,")
+}
+
+test "a nick is set aside, and shown as a stray" {
+  expect report_on("10.02 11.58 13.21 16.43 17.98 20.31 22.81 24.38 26.01", most: 1) == """
+    Pitch         1.5992 ± 0.0030 mm
+    Gauge         12.506 ± 0.024 holes in 2 cm
+    Holes         8 measured, 3 missing
+    Strays        1 set aside
+    RMS residual  0.0183 mm
+    Chi-square    3.0
+
+    Position   Hole  Residual
+     10.0200      1   +0.0138
+     11.5800      2   -0.0255
+     13.2100      3   +0.0053
+     16.4300      5   +0.0268
+     17.9800      6   -0.0224
+     20.3100  stray   +0.7084
+     22.8100      9   +0.0099
+     24.3800     10   -0.0193
+     26.0100     11   +0.0114
+
+    """
+}
+
+test "holes are numbered from the first kept position" {
+  row = "7.88 5.01 4.43 6.42 10.73 9.27 13.59 12.71 14.98 17.87 16.44 19.27 22.16"
+  expect report_on(row, most: 3) == """
+    Pitch         1.4286 ± 0.0025 mm
+    Gauge         14.000 ± 0.024 holes in 2 cm
+    Holes         11 measured, 2 missing
+    Strays        2 set aside
+    RMS residual  0.0152 mm
+    Chi-square    2.8
+
+    Position   Hole  Residual
+      4.4300  stray   -0.5742
+      5.0100      1   +0.0058
+      6.4200      2   -0.0128
+      7.8800      3   +0.0186
+      9.2700      4   -0.0200
+     10.7300      5   +0.0114
+     12.7100  stray   +0.5628
+     13.5900      7   +0.0141
+     14.9800      8   -0.0245
+     16.4400      9   +0.0069
+     17.8700     10   +0.0083
+     19.2700     11   -0.0203
+     22.1600     13   +0.0125
+
+    """
+}
+
+test "the count of strays is shown even if it's 0" {
+  expect report_on("10.02 11.58 13.21 16.43 17.98 22.81 24.38 26.01", most: 2) == """
+    Pitch         1.5992 ± 0.0030 mm
+    Gauge         12.506 ± 0.024 holes in 2 cm
+    Holes         8 measured, 3 missing
+    Strays        0 set aside
+    RMS residual  0.0183 mm
+    Chi-square    3.0
+
+    Position  Hole  Residual
+     10.0200     1   +0.0138
+     11.5800     2   -0.0255
+     13.2100     3   +0.0053
+     16.4300     5   +0.0268
+     17.9800     6   -0.0224
+     22.8100     9   +0.0099
+     24.3800    10   -0.0193
+     26.0100    11   +0.0114
+
+    """
+}
+
+test "a tie counts each pitch's strays" {
+  expect report_on("0.02 1.58 3.21 4.79 5.63 6.41 8.02 9.59", low: 0.7, most: 1) == """
+    No pitch chosen: 2 pitches can't be told apart at this uncertainty.
+
+    Pitch (mm)   Gauge  Missing  Strays  RMS residual  Chi-square
+        1.5996  12.503        0       1        0.0148         1.7
+        0.8000  24.999        5       0        0.0165         2.4
+
+    Residuals at 1.5996, 0.8000 mm, from left to right:
+    Position   Hole  Residual  Hole  Residual
+      0.0200      1   +0.0161     1   +0.0140
+      1.5800      2   -0.0236     3   -0.0261
+      3.2100      3   +0.0068     5   +0.0038
+      4.7900      4   -0.0129     7   -0.0162
+      5.6300  stray   -0.7725     8   +0.0237
+      6.4100      5   +0.0075     9   +0.0037
+      8.0200      6   +0.0179    11   +0.0136
+      9.5900      7   -0.0118    13   -0.0164
+
+    """
+}
+
+test "in a tie, each pitch marks its own strays" {
+  expect report_on("0.97 2.62 7.37 12.19 15.81 17.02", most: 1) == """
+    No pitch chosen: 2 pitches can't be told apart at this uncertainty.
+
+    Pitch (mm)   Gauge  Missing  Strays  RMS residual  Chi-square
+        1.6023  12.482        6       1        0.0207         2.4
+        1.2008  16.656        8       1        0.0191         2.0
+
+    Residuals at 1.6023, 1.2008 mm, from left to right:
+    Position   Hole  Residual   Hole  Residual
+      0.9700      1   -0.0137  stray   -0.4256
+      2.6200      2   +0.0340      1   +0.0236
+      7.3700      5   -0.0231      5   -0.0296
+     12.1900      8   -0.0101      9   -0.0128
+     15.8100  stray   +0.4052     12   +0.0048
+     17.0200     11   +0.0129     13   +0.0140
+
+    """
+}
+
+test "a lone hole goes by the kept positions" {
+  row = "0.01 1.58 3.22 4.81 6.39 11.83 17.6 18.22"
+  expect report_on(row, low: 1.5, high: 1.7, most: 2) == """
+    Pitch         1.5997 ± 0.0035 mm
+    Gauge         12.503 ± 0.027 holes in 2 cm
+    Holes         6 measured, 6 missing
+    Strays        2 set aside
+    RMS residual  0.0134 mm
+    Chi-square    1.2
+
+    Warning: this pitch rests on hole 12, which stands alone beyond a long gap.
+    If it isn't a true hole, the pitch may be wrong.
+
+    Position   Hole  Residual
+      0.0100      1   +0.0072
+      1.5800      2   -0.0225
+      3.2200      3   +0.0178
+      4.8100      4   +0.0082
+      6.3900      5   -0.0115
+     11.8300  stray   +0.6295
+     17.6000     12   +0.0008
+     18.2200  stray   +0.6208
+
+    """
+}
+
+test "a poor fit says that setting aside wouldn't help" {
+  expect report_on("0.02 1.58 2.13 3.21 4.79 6.41 7.02 8.02 9.59", most: 1) == """
+    Pitch         1.5903 ± 0.0053 mm
+    Gauge         12.576 ± 0.042 holes in 2 cm
+    Holes         7 measured, 0 missing
+    RMS residual  0.2384 mm
+    Chi-square    568.5
+
+    Warning: poor fit. The residuals are larger than the uncertainty explains.
+    Look for a stray position, or try a wider range of pitches.
+    Setting aside up to 1 wouldn't make it fit.
+
+    Position  Hole  Residual
+      0.0200     1   -0.1381
+      1.5800     2   -0.1684
+      2.1300     2   +0.3816
+      3.2100     3   -0.1286
+      4.7900     4   -0.1389
+      6.4100     5   -0.1092
+      7.0200     5   +0.5008
+      8.0200     6   -0.0895
+      9.5900     7   -0.1097
+
+    """
+}
+
+test "a tie in which no reading is sound only gains the warning's last line" {
+  row = "0.03 1.56 3.21 4.85 6.38 7.94 9.62 11.25"
+  (plain, end) = (report_on(row, 0.003, low: 0.7), "a wider range of pitches.\n")
+  expect plain.starts_with("No pitch chosen") and plain.contains(end)
+  expect report_on(row, 0.003, low: 0.7, most: 2)
+    == plain.replace(end, "{end}Setting aside up to 2 wouldn't make it fit.\n")
 }
