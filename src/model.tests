@@ -7,11 +7,11 @@ import ./search { PitchRange }
 
 const usual = PitchRange { low: 1.2, high: 2.2 }
 
-fn position(micrometers: Int) -> Position { i128(micrometers) * 100_000_000_000_000_000 }
+pub fn position(micrometers: Int) -> Position { i128(micrometers) * 100_000_000_000_000_000 }
 
 // Returns the least sum of squared residuals at any pitch in the range, for any numbering of the
 // points that begins with `places`.
-fn least_squares(points: [F64], places: [Int], range: PitchRange) -> F64 {
+pub fn least_squares(points: [F64], places: [Int], range: PitchRange) -> F64 {
   if places.size == points.size { return line_squares(points, places, range) }
 
   gap = points[places.size] - points[places.size - 1]
