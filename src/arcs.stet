@@ -26,6 +26,8 @@ fn arc_before(points: [Point], start: Int, count: Int) -> List<Int> {
 pub fn worst(offsets: [F64], pitch: F64, count: Int) -> List<Int> {
   require 0 <= count < offsets.size
 
+  claim result.size == count
+
   if count == 0 { return [] }
   points = in_circle_order(offsets, pitch)
   spreads = rough_spreads(points, pitch, offsets.size - count)

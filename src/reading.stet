@@ -10,7 +10,17 @@ import ./survey { Survey }
 import ./verdict { Edge }
 
 // The positions are in rising order, and any of them may be false.
-pub data Row { positions: List<Position>, uncertainty: Length, range: PitchRange }
+pub data Row {
+  positions: List<Position>,
+  offsets: List<F64>,
+  uncertainty: Length,
+  range: PitchRange,
+}
+
+pub fn Row.of(positions: [Position], uncertainty: Length, range: PitchRange) -> Row {
+  from_lowest = ruler.from_lowest(positions)
+  Row { positions: from_lowest, offsets: ruler.offsets(from_lowest), uncertainty, range }
+}
 
 pub data Best {
   aside: List<Int>,  // the indexes of the strays
@@ -20,16 +30,43 @@ pub data Best {
 
 pub type Finding = sound(Best) | one_hole | unsound
 
-// Returns a survey for each count of strays, from none to `most`.
+// Whether `alone` is the plain estimate of the positions that aren't set aside.
+pub spec fn Row.gives(self, aside: [Int], alone: Estimate) -> Bool {
+  arcs.without(@positions, aside) returns _
+    and estimate(arcs.without(@positions, aside), @uncertainty, @range) returns _
+    and identical(estimate(arcs.without(@positions, aside), @uncertainty, @range), alone)
+}
+
+// Whether the fit is within its noise limit, and is what the kept positions give by themselves.
+pub spec fn Row.is_sound(self, best: Best) -> Bool {
+  best.fit.is_within_noise
+    and @range.has(best.fit.pitch)
+    and @gives(best.aside, best.alone)
+    and match best.alone {
+      :chosen(fit) => identical(fit, best.fit) and not @range.has(fit.pitch / 2.0)
+      :tied(fits) => fits.size >= 2
+        and every fit in fits { @range.has(fit.pitch) and fit.pitch <= fits[0].pitch }
+      :unusable(_) => false
+    }
+}
+
+// Whether there's a survey for each count of strays, from none to `most`.
+pub spec fn Row.has_surveys(self, surveys: [Survey], most: Int) -> Bool {
+  surveys.size == most + 1 and every strays, survey in surveys {
+    survey.strays == strays and identical(survey.offsets, @offsets)
+  }
+}
+
 pub fn Row.surveys(self, most: Int) -> List<Survey> {
-  offsets = ruler.offsets(@positions)
-  List.filled_by(most + 1, strays => Survey(offsets, @range, strays))
+  claim @has_surveys(result, most)
+
+  List.filled_by(most + 1, strays => Survey(@offsets, @range, strays))
 }
 
 // Returns the edge by which a survey's scores are judged. It has as many positions as are kept, but
 // the span of them all, since that's what the scores' rounding goes by.
-pub fn Row.edge_for(self, survey: Survey) -> Edge {
-  Edge { ..Edge.of(survey.offsets, @uncertainty), hole_count: survey.offsets.size - survey.strays }
+pub fn Row.edge_for(self, strays: Int) -> Edge {
+  Edge { ..Edge.of(@offsets, @uncertainty), hole_count: @offsets.size - strays }
 }
 
 pub fn Row.kept_offsets(self, aside: [Int]) -> List<F64> {
@@ -38,11 +75,13 @@ pub fn Row.kept_offsets(self, aside: [Int]) -> List<F64> {
 
 // Returns the survey's reading with the lowest chi-square, if that's sound.
 pub fn Row.best_in(self, survey: Survey) -> Finding {
-  ceiling = @edge_for(survey).noise_ceiling()
+  claim if result is :sound(best) { @is_sound(best) and best.aside.size == survey.strays }
+
+  ceiling = @edge_for(survey.strays).noise_ceiling()
   found = survey.best_in(@range, ceiling)
   if found.squares >= ceiling { return :unsound }
 
-  aside = arcs.worst(survey.offsets, found.pitch, survey.strays)
+  aside = arcs.worst(@offsets, found.pitch, survey.strays)
   alone = estimate(arcs.without(@positions, aside), @uncertainty, @range)
   fit = match alone {
     :chosen(chosen) => chosen
@@ -57,17 +96,21 @@ pub fn Row.best_in(self, survey: Survey) -> Finding {
 
 // Returns the figures of the reading that sets aside the `strays` positions that fit `pitch` worst.
 pub fn Row.fit_at(self, pitch: Length, strays: Int) -> Fit {
-  aside = arcs.worst(ruler.offsets(@positions), pitch, strays)
+  claim identical(result.pitch, pitch)
+
+  aside = arcs.worst(@offsets, pitch, strays)
   kept = @kept_offsets(aside)
   @marked(describe(kept, Edge.of(kept, @uncertainty), search.score(kept, pitch)), aside)
 }
 
 // Adds the strays to a fit of the other positions.
 pub fn Row.marked(self, fit: Fit, aside: [Int]) -> Fit {
-  offsets = ruler.offsets(@positions)
-  first_ideal = arcs.without(offsets, aside)[0] - fit.holes[0].residual
+  claim identical(result, Fit { ..fit, strays: result.strays })
+  claim result.strays.map(stray => stray.index) == aside
+
+  first_ideal = arcs.without(@offsets, aside)[0] - fit.holes[0].residual
   strays = aside.map(index => {
-    distance = offsets[index] - first_ideal
+    distance = @offsets[index] - first_ideal
     Stray { index, residual: distance - (distance / fit.pitch).round() * fit.pitch }
   })
 

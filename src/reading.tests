@@ -1,6 +1,5 @@
 fn row_of(text: Str) -> Row {
-  positions = ruler.from_lowest(ruler.parse_positions(text))
-  Row { positions, uncertainty: 0.03, range: PitchRange { low: 1.2, high: 2.2 } }
+  Row.of(ruler.parse_positions(text), 0.03, PitchRange { low: 1.2, high: 2.2 })
 }
 
 fn Row.finding(self, strays: Int) -> Finding { @best_in(@surveys(strays)[strays]) }

@@ -97,3 +97,11 @@ pub proof fn offsets_ignore_the_zero(positions: [Position], shifted: [Position],
 
   claim identical(offsets(positions), offsets(shifted))
 }
+
+pub proof fn from_lowest_ignores_the_zero(positions: [Position], shifted: [Position], shift: i128) {
+  require is_shifted(positions, shifted, shift)
+
+  claim if from_lowest(positions) returns before {
+    if from_lowest(shifted) returns after { identical(before, after) }
+  }
+}

@@ -1,7 +1,8 @@
 // The estimate when some of the positions may be false: the best reading, set against the others.
 import ./contest { Contest }
-import ./estimate { Estimate, estimate }
+import ./estimate { Estimate, Fit, estimate }
 import ./reading { Best, Row }
+import ./rivals { Challenge }
 import ./ruler { Position }
 import ./search { Length, PitchRange }
 import ./survey { Survey }
@@ -12,26 +13,70 @@ pub type Allowance = Int where 0 <= it <= 3
 
 const least_kept = 4
 
+// Whether each pitch is in the range, a chosen one's half isn't, and a tie begins with its widest.
+spec fn is_well_formed(found: Estimate, range: PitchRange) -> Bool {
+  match found {
+    :chosen(fit) => range.has(fit.pitch) and not range.has(fit.pitch / 2.0)
+    :tied(fits) => fits.size >= 2
+      and every fit in fits { range.has(fit.pitch) and fit.pitch <= fits[0].pitch }
+    :unusable(_) => true
+  }
+}
+
+// Whether `fit` is `best` with its strays marked. So it's sound, it's what would be chosen if they
+// were deleted, and no reading with as many strays or more is its rival.
+spec fn stands_alone(row: Row, best: Best, most: Allowance, fit: Fit) -> Bool {
+  row.is_sound(best)
+    and best.alone is :chosen(_)
+    and identical(fit, Fit { ..best.fit, strays: fit.strays })
+    and fit.strays.map(stray => stray.index) == best.aside
+    and best.aside.size <= most
+    and challenge(row, best, most) returns _
+    and challenge(row, best, most).has_no_rival()
+}
+
 pub fn estimate_with_strays(
   positions: [Position],
   uncertainty: Length,
   range: PitchRange,
   most: Allowance,
 ) -> Estimate {
+  claim if most == 0 { identical(result, estimate(positions, uncertainty, range)) }
+  claim (result is :unusable(:too_few_to_keep)) == (most > 0 and positions.size < most + 4)
+  claim is_well_formed(result, range)
+
+  // The plain estimate is given only if no reading is sound.
+  claim if most > 0 and result is :chosen(fit) {
+    row = Row.of(positions, uncertainty, range)
+    if sound_estimate(row, most) is none {
+      identical(result, estimate(positions, uncertainty, range))
+    } else {
+      any best: Best { stands_alone(row, best, most, fit) }
+    }
+  }
+
   if most == 0 { return estimate(positions, uncertainty, range) }
   if positions.size < most + least_kept { return :unusable(:too_few_to_keep) }
   if not search.is_searchable(ruler.offsets(positions), range) { return :unusable(:too_long) }
 
-  row = Row { positions: ruler.from_lowest(positions), uncertainty, range }
-  sound_estimate(row, most) else estimate(positions, uncertainty, range)
+  sound_estimate(Row.of(positions, uncertainty, range), most)
+    else estimate(positions, uncertainty, range)
 }
 
 // Returns none if no reading is sound.
 fn sound_estimate(row: Row, most: Allowance) -> Estimate? {
+  claim if result is some(found) {
+    is_well_formed(found, row.range) and found is not :unusable(:too_few_to_keep)
+  }
+
+  claim if result is some(:chosen(fit)) {
+    any best: Best { stands_alone(row, best, most, fit) }
+  }
+
   surveys = row.surveys(most)
-  for strays, survey in surveys {
+  for survey in surveys {
     match row.best_in(survey) {
-      :sound(best) => return judge(row, best, surveys[strays..])
+      :sound(best) => return judge(row, best, most, surveys)
       :one_hole => return :unusable(:one_hole)
       :unsound => {}
     }
@@ -40,16 +85,15 @@ fn sound_estimate(row: Row, most: Allowance) -> Estimate? {
   none
 }
 
-// The surveys set aside as many as the best does, and then more.
-fn judge(row: Row, best: Best, surveys: [Survey]) -> Estimate {
-  kept = row.kept_offsets(best.aside)
-  contest = Contest.of(kept, Edge.of(kept, row.uncertainty), row.range, best.fit.candidate())
-  var rivals = contest.edge.rival_zones(contest.best, contest.reach, row.range)
-    .filter_map(zone => rival_in(row, contest, surveys, zone))
-  rivals.dedup()  // Two zones may both be at their best on the border that they share.
+fn judge(row: Row, best: Best, most: Allowance, surveys: [Survey]) -> Estimate {
+  proved require row.is_sound(best) and best.aside.size <= most and row.has_surveys(surveys, most)
 
-  if not rivals.is_empty() {
-    fits = rivals.map(rival => row.fit_at(rival.pitch, rival.strays))
+  claim is_well_formed(result, row.range) and result is not :unusable(_)
+  claim if result is :chosen(fit) { stands_alone(row, best, most, fit) }
+
+  others = challenge(row, best, most).rivals(surveys)
+  if not others.is_empty() {
+    fits = others.map(rival => row.fit_at(rival.pitch, rival.strays))
     return :tied((fits + [row.marked(best.fit, best.aside)]).sorted_by(fit => -fit.pitch))
   }
 
@@ -61,21 +105,30 @@ fn judge(row: Row, best: Best, surveys: [Survey]) -> Estimate {
   }
 }
 
-data Rival { pitch: Length, strays: Int }
+fn challenge(row: Row, best: Best, most: Allowance) -> Challenge {
+  kept = row.kept_offsets(best.aside)
+  contest = Contest.of(kept, Edge.of(kept, row.uncertainty), row.range, best.fit.candidate())
+  Challenge { row, contest, fewest: best.aside.size, most }
+}
 
-// Takes the zone's best reading, at the fewest strays that let any fit, if that's a rival.
-fn rival_in(row: Row, contest: Contest, surveys: [Survey], zone: PitchRange) -> Rival? {
-  for extra, survey in surveys {
-    // The margin only counts against a reading that sets aside as many as the best.
-    edge = row.edge_for(survey)
-    ceiling = if extra == 0 { edge.far_ceiling(contest.best) } else { edge.noise_ceiling() }
-    found = survey.best_in(zone, ceiling)
-    if found.squares >= ceiling { continue }
+// Moving the ruler's zero changes nothing in the estimate, including which positions are set aside.
+pub proof fn strays_ignore_the_zero(
+  positions: [Position],
+  shifted: [Position],
+  shift: i128,
+  uncertainty: Length,
+  range: PitchRange,
+  most: Allowance,
+) {
+  require ruler.is_shifted(positions, shifted, shift)
 
-    is_within_margin = extra == 0 and found.squares < edge.near_ceiling(contest.best)
-    if not (is_within_margin or contest.edge.is_far(contest.best, found.pitch)) { return none }
-    return Rival { pitch: found.pitch, strays: survey.strays }
+  claim if estimate_with_strays(positions, uncertainty, range, most) returns before {
+    if estimate_with_strays(shifted, uncertainty, range, most) returns after {
+      identical(before, after)
+    }
   }
 
-  none
+  ruler.offsets_ignore_the_zero(positions, shifted, shift)
+  ruler.from_lowest_ignores_the_zero(positions, shifted, shift)
+  estimate.estimate_ignores_the_zero(positions, shifted, shift, uncertainty, range)
 }
