@@ -27,3 +27,15 @@ code=0
 "$PROGRAM" edge -u 0.03 --min-pitch 0.0004 --max-pitch 2 2> err || code=$?
 [ "$code" = 2 ]
 grep -q 'too much to search' err
+
+# A stamp's 40 positions can be kept in over 10,000 ways, and a long row's in millions. Three nicks
+# are set aside from each, and the stamp should take well under a second.
+{ holes 49; echo 3.9 20.1 60.2; } > edge
+timeout 3 "$PROGRAM" edge -u 0.03 --min-pitch 1 --max-pitch 2.5 --strays 3 > out
+grep -q '^Holes  *37 measured, 12 missing' out
+grep -q '^Strays  *3 set aside' out
+
+{ holes 400; echo 3.9 20.1 60.2; } > edge
+"$PROGRAM" edge -u 0.03 --min-pitch 1 --max-pitch 2.5 --strays 3 > out
+grep -q '^Pitch  *1\.6000 ' out
+[ "$(awk '$2 == "stray" { printf "%s ", $1 }' out)" = '3.9000 20.1000 60.2000 ' ]
