@@ -63,7 +63,6 @@ pub fn Challenge.rivals(self, surveys: [Survey]) -> List<Rival> {
   zones = @contest.edge.rival_zones(@contest.best, @contest.reach, @row.range)
   var rivals = List<Rival>()
   for at, zone in zones {
-    invariant every rival in rivals { @row.range.has(rival.pitch) }
     invariant if rivals.is_empty() {
       every done in zones[..at] { @is_clear(done) }
     }

@@ -130,5 +130,4 @@ pub proof fn strays_ignore_the_zero(
 
   ruler.offsets_ignore_the_zero(positions, shifted, shift)
   ruler.from_lowest_ignores_the_zero(positions, shifted, shift)
-  estimate.estimate_ignores_the_zero(positions, shifted, shift, uncertainty, range)
 }
