@@ -39,3 +39,10 @@ grep -q '^Strays  *3 set aside' out
 "$PROGRAM" edge -u 0.03 --min-pitch 1 --max-pitch 2.5 --strays 3 > out
 grep -q '^Pitch  *1\.6000 ' out
 [ "$(awk '$2 == "stray" { printf "%s ", $1 }' out)" = '3.9000 20.1000 60.2000 ' ]
+
+# The widest search again, now for each count of strays. The smallest pitches fit with none.
+{ holes 32; echo 3.9 20.1 30.7; } > edge
+code=0
+"$PROGRAM" edge -u 0.03 --min-pitch 0.0005 --max-pitch 1000000 --strays 3 > out || code=$?
+[ "$code" = 1 ]
+grep -q '^ *1\.5994  *12\.505  *8  *3 ' out
