@@ -1,9 +1,9 @@
 # Notes
 
 ## Open questions about the spec
-- **Should a long tie always show the best reading's residuals?** Rule 8 gives the fourth column to
-  the lowest chi-square. With `--strays`, that may be a rival that sets aside more, and the best
-  reading may then have a row but no residuals. The ticket doesn't name rule 8, so it's kept.
+- **Where should a warning go with `--catalog`?** The ticket wants just one line on standard output,
+  and doesn't mention warnings, but rule 7 says that a lone hole always gets one. So that warning,
+  and the one for an end of the range, go to standard error. The line itself has no mark of them.
 
 ## Rules that must always hold
 1. Moving the ruler's zero never changes the estimate.
@@ -23,6 +23,9 @@
 10. No more are set aside for a chosen pitch than it takes to fit, and its figures are those I'd get
     by deleting the marked positions myself.
 11. Neither the ruler's zero nor the order of my positions changes which are set aside.
+12. `--catalog` never changes which pitch is chosen, whether there's a tie, or the exit code.
+13. With `--catalog`, the quarter that's nearest to the estimated gauge is always the value given,
+    or is within the two given, ends included.
 
 ## Other rules
 The owner has decided these:
@@ -43,6 +46,8 @@ The owner has decided these:
 - A repeated position is a new measurement. Positions that fall on the same hole count as separate
   measurements of it, and as one hole.
 - The warning of a lone hole comes after any others, just before the table.
+- A long tie's fourth column of residuals goes by the lowest chi-square, also with strays. So the
+  best reading may have a row but no residuals.
 
 The rest are the builder's choices:
 - It takes at least two positions. They're refused if the best fit puts them all on one hole, even
