@@ -1,0 +1,31 @@
+// Gives a gauge as a catalog prints it: to the nearest quarter, or as two if the ± leaves doubt.
+import ./estimate { Fit }
+import ./search { Length }
+
+const fraction_signs: List<Text> = ["", "¼", "½", "¾"]
+
+// Returns the line for a stock list, such as "perf 12¼ to 12¾, 1 set aside".
+pub fn line(fit: Fit, uncertainty: Length) -> Text {
+  (low, high) = bounds(fit.gauge(), fit.gauge_error(uncertainty))
+  values = if low == high { value_text(low) } else { "{value_text(low)} to {value_text(high)}" }
+  strays = if fit.strays.is_empty() { "" } else { ", {fit.strays.size} set aside" }
+  "perf {values}{strays}\n"
+}
+
+// Returns the gauge minus and plus two standard errors, as whole numbers of quarters. They're
+// floats, since the largest error that the options allow is too large for an Int.
+fn bounds(gauge: F64, error: F64) -> (F64, F64) {
+  (nearest_quarters(gauge - 2.0 * error), nearest_quarters(gauge + 2.0 * error))
+}
+
+// An exact middle goes up, and a catalog has nothing under 0.
+fn nearest_quarters(gauge: F64) -> F64 {
+  if gauge <= 0.0 { 0.0 } else { (4.0 * gauge).round() }
+}
+
+fn value_text(quarters: F64) -> Text {
+  whole = (quarters / 4.0).floor()
+  rest = (quarters - 4.0 * whole).to_int(0, 3) else panic("the quarters are a whole number")
+  if whole == 0.0 and rest > 0 { return fraction_signs[rest] }
+  whole.to_fixed(0) + fraction_signs[rest]
+}
