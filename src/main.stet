@@ -1,6 +1,7 @@
 // The command: reads the options and the positions, prints the report and picks the exit code.
 import cli
 import io
+import ./catalog
 import ./report { Report }
 import ./ruler { Position }
 import ./search { Length, PitchRange }
@@ -14,6 +15,7 @@ data Options {
   min_pitch: Length,      // the smallest plausible spacing between holes
   max_pitch: Length,      // the largest plausible spacing between holes
   strays: Allowance = 0,  // how many of the positions may be false
+  catalog: Bool,          // print just the gauge, to the nearest quarter, as in "perf 12½"
 } where min_pitch <= max_pitch, "--min-pitch is above --max-pitch"
 
 Options is cli.Cli {
@@ -43,6 +45,11 @@ fn print(text: Str, exit: Exit) -> u8 {
   io.with_stdout(add => add(text)) catch e { return refuse(:output_lost, "output was lost: {e}") }
 
   exit.code
+}
+
+// Warnings go to standard error, so that they're seen but aren't appended to a list with the line.
+fn warn(warnings: [Text]) {
+  if not warnings.is_empty() { io.print_error(warnings.join("\n").trim_end()) }
 }
 
 fn main() -> u8 {
@@ -87,6 +94,10 @@ fn main() -> u8 {
   range = PitchRange { low: options.min_pitch, high: options.max_pitch }
   page = Report(positions, options.uncertainty, range, options.strays)
   match estimate_with_strays(positions, options.uncertainty, range, options.strays) {
+    :chosen(fit) if options.catalog and fit.is_within_noise => {
+      warn(page.warnings(fit))
+      print(catalog.line(fit, options.uncertainty), :chosen)
+    }
     :chosen(fit) => print(page.chosen(fit), if fit.is_within_noise { :chosen } else { :poor_fit })
     :tied(fits) => print(page.tied(fits), :tied)
     :unusable(problem) => refuse(:bad_input, problem.message)

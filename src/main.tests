@@ -71,6 +71,61 @@ test "too few positions for the strays exit with 2, but none are needed for 0" w
   })
 }
 
+test "--catalog prints just one line for a chosen pitch" with scenarios {
+  (strays, input, line) = each(
+    ("", "10.02 11.58 13.21 16.43 17.98 22.81 24.38 26.01", "perf 12½"),
+    ("--strays 2", "5.01 6.42 7.88 9.27 10.73 13.59 14.98 16.44 17.87 19.27 22.16", "perf 14"),
+    ("", "2.01 3.69 5.42 7.1 10.52 12.2 13.93 17.31 19.03 20.72", "perf 11¾"),
+    ("", "0.02 1.58 3.23 6.39", "perf 12¼ to 12¾"),
+    ("", "0.01 1.51 3.06 4.56 7.63 9.13 10.68 13.71 15.25 16.76", "perf 13 to 13¼"),
+    (
+      "--strays 1",
+      "10.02 11.58 13.21 16.43 17.98 20.31 22.81 24.38 26.01",
+      "perf 12½, 1 set aside",
+    ),
+  )
+  with_tool(() => {
+    expect run_command("{usual} --catalog {strays}", input: input)
+      == CommandResult { exit_code: 0, stdout: "{line}\n" }
+  })
+}
+
+test "--catalog changes nothing for a tie, a poor fit or bad input" with scenarios {
+  (options, input, exit_code) = each(
+    (
+      "-u 0.03 --min-pitch 0.7 --max-pitch 2.2",
+      "10.02 11.58 13.21 16.43 17.98 22.81 24.38 26.01",
+      1,
+    ),
+    ("{usual} --strays 1", "0.97 2.62 7.37 12.19 15.81 17.02", 1),
+    (usual, "0.02 1.58 2.13 3.21 4.79 6.41 8.02 9.59", 4),
+    ("{usual} --strays 1", "0.02 1.58 2.13 3.21 4.79 6.41 7.02 8.02 9.59", 4),
+    ("-u 0.03 --min-pitch 1.5 --max-pitch 1.57", "0 1.6 3.2 4.8 11.2", 4),
+    (usual, "0", 2),
+    (usual, "0 1,6", 2),
+    ("-u 0.03 --min-pitch 2 --max-pitch 1", edge, 2),
+  )
+  with_tool(() => {
+    result = run_command("{options} --catalog", input: input)
+    expect result.exit_code == exit_code and result == run_command(options, input: input)
+  })
+}
+
+test "with --catalog, a chosen pitch's warnings go to standard error" with scenarios {
+  range_end = "Warning: this pitch is at an end of the range. A better one may lie outside.\n"
+  lone_hole = "Warning: this pitch rests on hole 8, which stands alone beyond a long gap.\n"
+    + "If it isn't a true hole, the pitch may be wrong.\n"
+  (max_pitch, input, stderr) = each(
+    ("2.2", "0 1.6 3.2 4.8 11.2", lone_hole),
+    ("1.599", "0 1.6 3.2 4.8 9.6 11.2", range_end),
+    ("1.599", "0 1.6 3.2 4.8 11.2", "{range_end}\n{lone_hole}"),
+  )
+  with_tool(() => {
+    expect run_command("-u 0.03 --min-pitch 1.2 --max-pitch {max_pitch} --catalog", input: input)
+      == CommandResult { exit_code: 0, stdout: "perf 12½\n", stderr }
+  })
+}
+
 test "moving the ruler's zero changes only the positions that are shown" with scenarios {
   with_tool(() => {
     before = run_command(usual, input: edge).stdout
@@ -105,6 +160,7 @@ test "bad options exit with 2, and the message names the option" with scenarios 
     ("{usual} --strays 1.5", "--strays"),
     ("{usual} --strays one", "--strays"),
     ("{usual} --strays", "--strays"),
+    ("{usual} --catalog=yes", "--catalog"),
   )
   with_tool(() => {
     result = run_command("edge {options}")

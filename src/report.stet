@@ -50,11 +50,18 @@ pub fn Report.chosen(self, fit: Fit) -> Text {
     """
 
   var sections: List<Text> = [summary]
-  if not fit.is_within_noise { sections.push(@poor_fit_warning()) }
-  if fit.pitch == @range.low or fit.pitch == @range.high { sections.push(range_end_warning) }
-  if circle.lone_place(fit.holes) is some(place) { sections.push(lone_hole_warning(place)) }
+  sections.append(@warnings(fit))
   sections.push(@residual_table([fit]))
   sections.join("\n")
+}
+
+// Returns a chosen pitch's warnings. Each ends with a newline.
+pub fn Report.warnings(self, fit: Fit) -> List<Text> {
+  var warnings = List<Text>()
+  if not fit.is_within_noise { warnings.push(@poor_fit_warning()) }
+  if fit.pitch == @range.low or fit.pitch == @range.high { warnings.push(range_end_warning) }
+  if circle.lone_place(fit.holes) is some(place) { warnings.push(lone_hole_warning(place)) }
+  warnings
 }
 
 pub fn Report.tied(self, fits: [Fit]) -> Text {

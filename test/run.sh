@@ -27,13 +27,18 @@ expect_text out '12.508 ± 0.075'
 expect_exit 1 "$PROGRAM" -u 0.03 --min-pitch 0.7 --max-pitch 2.2 < edge
 expect_text out '2 pitches'
 
+expect_exit 0 "$PROGRAM" edge $usual --catalog
+expect_text out 'perf 12¼ to 12¾'
+
 expect_exit 2 "$PROGRAM" missing $usual
 expect_text err 'no such file or folder'
 
 if [ -w /dev/full ]; then
   expect_exit 3 sh -c '"$@" > /dev/full' sh "$PROGRAM" edge $usual
   expect_text err 'output was lost'
+  expect_exit 3 sh -c '"$@" > /dev/full' sh "$PROGRAM" edge $usual --catalog
 fi
 
 expect_exit 0 "$PROGRAM" --help
 expect_text out usage
+expect_text out --catalog
