@@ -67,4 +67,6 @@ The rest are the builder's choices:
 - A chosen pitch at an end of the range gets a warning, which doesn't change the exit code.
 - Two holes are given one degree of freedom in the test for a tie. The percentile is an
   approximation that's high by up to about 0.35.
+- With `--catalog`, an end that's under an exact middle by less than a trillionth of the gauge, and
+  less than a standard error, goes up with it. That's room for the arithmetic's rounding.
 - Lengths have four decimal places, or up to eight for a finer uncertainty. Each ± is rounded up.

@@ -4,6 +4,10 @@ import ./search { Length }
 
 const fraction_signs: List<Text> = ["", "¼", "½", "¾"]
 
+// Floats put the gauge off by up to about 4e-15 of itself, so an end that's really an exact middle
+// may come out just under it. This much more carries it up, and is far less than a report shows.
+const rounding_room = 1e-12
+
 // Returns the line for a stock list, such as "perf 12¼ to 12¾, 1 set aside".
 pub fn line(fit: Fit, uncertainty: Length) -> Text {
   (low, high) = bounds(fit.gauge(), fit.gauge_error(uncertainty))
@@ -15,7 +19,9 @@ pub fn line(fit: Fit, uncertainty: Length) -> Text {
 // Returns the gauge minus and plus two standard errors, as whole numbers of quarters. They're
 // floats, since the largest error that the options allow is too large for an Int.
 fn bounds(gauge: F64, error: F64) -> (F64, F64) {
-  (nearest_quarters(gauge - 2.0 * error), nearest_quarters(gauge + 2.0 * error))
+  // The room is never more than the error, so the lower end can't pass the gauge itself.
+  center = gauge + min(gauge * rounding_room, error)
+  (nearest_quarters(center - 2.0 * error), nearest_quarters(center + 2.0 * error))
 }
 
 // An exact middle goes up, and a catalog has nothing under 0.

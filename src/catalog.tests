@@ -61,6 +61,18 @@ test "the error isn't rounded for print, and an end that's an exact middle goes 
   expect line_for("0 0 2 2", uncertainty: 0.012501) == "perf 9¾ to 10¼\n"
 }
 
+test "an exact middle goes up wherever the search's steps fall" {
+  (low, high) = (each(1.11, 1.15, 1.2), each(2.1, 2.19, 2.2))
+  expect line_for("0 0 2 2", 0.0125, low, high) == "perf 10 to 10¼\n"
+  expect line_for("0 0 1.6 1.6", 0.008, low, high) == "perf 12½ to 12¾\n"
+  expect line_for("0 0 1.6 1.6", 0.04, low, high) == "perf 12 to 13¼\n"
+  expect line_for("0 0 1.5 1.5", 0.01171875, low, high) == "perf 13¼ to 13½\n"
+}
+
+test "the room for rounding doesn't carry both ends past a gauge that's just under a middle" {
+  expect bounds(12.375 - 1e-12, 1e-13) == (49.0, 49.0)
+}
+
 test "the smallest and the largest figures that the options allow" {
   expect line_for("0 1000000", 0.000001, 1_000_000.0, 1_000_000.0) == "perf 0\n"
   expect line_for("0 160 320", 0.000001, 160.0, 160.0) == "perf 0 to ¼\n"
