@@ -188,3 +188,63 @@ test "a tie shows the residuals of its widest pitches and of the one that fits b
     }
   })
 }
+
+// Counts quarters for as long as the next is at least as near, and spells the last.
+fn catalog_value(gauge: F64) -> Text {
+  var quarters = 0
+  while gauge >= F64(quarters) / 4.0 + 0.125 { quarters += 1 }
+  decimal = (F64(quarters) / 4.0).to_fixed(2)
+  if quarters == 0 { return "0" }
+  decimal.trim_prefix("0")
+    .replace(".00", "")
+    .replace(".25", "¼")
+    .replace(".50", "½")
+    .replace(".75", "¾")
+}
+
+// Works out a chosen pitch's catalog line from a straight line through its table's kept holes.
+fn catalog_line(report: Str, uncertainty: F64) -> Text {
+  (_, some(table)) = report.cut_text("Position") else panic("there are no residuals")
+  rows = table.lines()[1..].filter(row => not row.contains("stray")).map(numbers)
+  var mean_hole = 0.0, spread = 0.0, moment = 0.0
+  for row in rows { mean_hole += row[1] / F64(rows.size) }
+  for row in rows {
+    spread += (row[1] - mean_hole).powi(2)
+    moment += (row[1] - mean_hole) * row[0]
+  }
+
+  pitch = (moment / spread).clamp(1.2, 2.2)
+  error = 20.0 * uncertainty / spread.sqrt() / (pitch * pitch)
+  low = catalog_value(20.0 / pitch - 2.0 * error)
+  high = catalog_value(20.0 / pitch + 2.0 * error)
+  var line = "perf {low}"
+  if high != low { line += " to {high}" }
+  if table.contains("stray") { line += ", {table.count("stray")} set aside" }
+  line + "\n"
+}
+
+test "--catalog gives the report's gauge and warnings, or the same output as without it" (seed: u32)
+    with scenarios {
+  var rng = random.new(seed)
+  runs = List.filled_by(8, _ => {
+    holes = if rng.below(2) == 0 { torn_edge(edit rng) } else { shuffled_edge(edit rng) }
+    nicks = List.filled_by(rng.below(2), _ => rng.below(15_000))
+    ((holes + nicks).map(in_millimeters).join(" "), F64(rng.between(15, 60)) / 1000.0, rng.below(3))
+  })
+
+  scenarios.run(main.main, autostart: false, () => {
+    for (input, uncertainty, strays) in runs {
+      options = "-u {uncertainty} --min-pitch 1.2 --max-pitch 2.2 --strays {strays}"
+      plain = run_command(options, input: input)
+      brief = run_command("{options} --catalog", input: input)
+      if plain.exit_code != 0 {
+        expect brief == plain
+        continue
+      }
+
+      warnings = plain.stdout.split_text("\n\n").filter(part => part.starts_with("Warning"))
+      expect brief.exit_code == 0 and brief.stdout == catalog_line(plain.stdout, uncertainty)
+      expect brief.stderr == warnings.map(warning => "{warning}\n").join("\n")
+    }
+  })
+}

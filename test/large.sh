@@ -13,6 +13,9 @@ holes 2000 | "$PROGRAM" -u 0.03 --min-pitch 1.2 --max-pitch 2.2 > out
 grep -q '^Pitch  *1\.6000 ' out
 grep -q '1500 measured, 500 missing' out
 
+holes 2000 | "$PROGRAM" -u 0.03 --min-pitch 1.2 --max-pitch 2.2 --catalog > out
+[ "$(cat out)" = 'perf 12½' ]
+
 # This edge is 49.6 mm long, which is nearly 100,000 times the smallest pitch.
 holes 32 > edge
 code=0
@@ -39,6 +42,8 @@ grep -q '^Strays  *3 set aside' out
 "$PROGRAM" edge -u 0.03 --min-pitch 1 --max-pitch 2.5 --strays 3 > out
 grep -q '^Pitch  *1\.6000 ' out
 [ "$(awk '$2 == "stray" { printf "%s ", $1 }' out)" = '3.9000 20.1000 60.2000 ' ]
+"$PROGRAM" edge -u 0.03 --min-pitch 1 --max-pitch 2.5 --strays 3 --catalog > out
+[ "$(cat out)" = 'perf 12½, 3 set aside' ]
 
 # The widest search again, now for each count of strays. The smallest pitches fit with none.
 { holes 32; echo 3.9 20.1 30.7; } > edge
