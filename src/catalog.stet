@@ -19,13 +19,32 @@ pub fn line(fit: Fit, uncertainty: Length) -> Text {
 // Returns the gauge minus and plus two standard errors, as whole numbers of quarters. They're
 // floats, since the largest error that the options allow is too large for an Int.
 fn bounds(gauge: F64, error: F64) -> (F64, F64) {
+  require 0.0 <= gauge <= 1e8, 0.0 <= error <= 1e20  // The options allow 2e7 and 3e19 at most.
+
+  // The quarter that's nearest to the gauge is never left out.
+  claim result.0 <= nearest_quarters(gauge) <= result.1
+
   // The room is never more than the error, so the lower end can't pass the gauge itself.
-  center = gauge + min(gauge * rounding_room, error)
-  (nearest_quarters(center - 2.0 * error), nearest_quarters(center + 2.0 * error))
+  room = min(gauge * rounding_room, error)
+  (below, above) = (2.0 * error - room, 2.0 * error + room)
+  prove 0.0 <= room <= error
+  prove 0.0 <= below <= 3e20
+  prove 0.0 <= above <= 4e20
+  proof rounding_keeps_order(gauge - below, gauge)
+  proof rounding_keeps_order(gauge, gauge + above)
+  (nearest_quarters(gauge - below), nearest_quarters(gauge + above))
+}
+
+proof fn rounding_keeps_order(low: F64, high: F64) {
+  require -1e21 <= low <= high <= 1e21
+
+  claim nearest_quarters(low) <= nearest_quarters(high)
 }
 
 // An exact middle goes up, and a catalog has nothing under 0.
 fn nearest_quarters(gauge: F64) -> F64 {
+  claim if 0.0 <= gauge <= 1e8 { (result / 4.0 - gauge).abs() <= 0.125001 }
+
   if gauge <= 0.0 { 0.0 } else { (4.0 * gauge).round() }
 }
 

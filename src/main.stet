@@ -77,10 +77,41 @@ fn main() -> u8 {
     }
   }
 
+  claim before catalog.line(shown, uncertainty) {
+    any estimate_with_strays(_, used, _, _) returned found {
+      found is :chosen(fit) and identical(fit, shown) and uncertainty == used
+    }
+  }
+
+  // The catalog line takes the report's place just when it's asked for and the exit code is 0.
   claim before print(text, exit) {
-    (exit is :tied and any Report.tied(_, _) returned report { report == text })
-      or (exit is :chosen | :poor_fit
-        and any Report.chosen(_, _) returned report { report == text })
+    any cli.read<Options>(_, _, _, _, _) returned asked {
+      if exit is :tied {
+        any Report.tied(_, _) returned report { report == text }
+      } else if exit is :chosen and asked.catalog {
+        any catalog.line(_, _) returned line { line == text }
+      } else {
+        exit is :chosen | :poor_fit and any Report.chosen(_, _) returned report { report == text }
+      }
+    }
+  }
+
+  // The exit code goes by the estimate alone.
+  claim before print(_, exit) {
+    any estimate_with_strays(_, _, _, _) returned found {
+      match found {
+        :chosen(fit) => if fit.is_within_noise { exit is :chosen } else { exit is :poor_fit }
+        :tied(_) => exit is :tied
+        :unusable(_) => false
+      }
+    }
+  }
+
+  // There's no catalog line without that pitch's warnings.
+  claim before catalog.line(shown, _) {
+    any Report.warnings(_, fit) returned warnings {
+      identical(fit, shown) and any warn(given) returned _ { given == warnings }
+    }
   }
 
   options = cli.read<Options>("perfgauge") catch e { return cli.report(e) }

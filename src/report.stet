@@ -57,6 +57,11 @@ pub fn Report.chosen(self, fit: Fit) -> Text {
 
 // Returns a chosen pitch's warnings. Each ends with a newline.
 pub fn Report.warnings(self, fit: Fit) -> List<Text> {
+  claim before lone_hole_warning(place) { circle.is_lone(fit.holes, place) }
+  claim every place: Int {
+    if circle.is_lone(fit.holes, place) { result.has(lone_hole_warning(place)) }
+  }
+
   var warnings = List<Text>()
   if not fit.is_within_noise { warnings.push(@poor_fit_warning()) }
   if fit.pitch == @range.low or fit.pitch == @range.high { warnings.push(range_end_warning) }
