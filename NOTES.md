@@ -1,9 +1,7 @@
 # Notes
 
 ## Open questions about the spec
-- **Where should a warning go with `--catalog`?** The ticket wants just one line on standard output,
-  and doesn't mention warnings, but rule 7 says that a lone hole always gets one. So that warning,
-  and the one for an end of the range, go to standard error. The line itself has no mark of them.
+None.
 
 ## Rules that must always hold
 1. Moving the ruler's zero never changes the estimate.
@@ -26,6 +24,8 @@
 12. `--catalog` never changes which pitch is chosen, whether there's a tie, or the exit code.
 13. With `--catalog`, the quarter that's nearest to the estimated gauge is always the value given,
     or is within the two given, ends included.
+14. A chosen pitch gets the warning that a wider one fits as well just when it has three or more
+    measured holes, all a multiple of some number over 1 apart.
 
 ## Other rules
 The owner has decided these:
@@ -45,7 +45,9 @@ The owner has decided these:
   have an equal that's just under six away.
 - A repeated position is a new measurement. Positions that fall on the same hole count as separate
   measurements of it, and as one hole.
-- The warning of a lone hole comes after any others, just before the table.
+- The warning of a lone hole comes after any others, just before the table. The one for holes that
+  are all a multiple apart comes after all but that.
+- Warnings that go with a catalog line go to standard error, and the line has no mark of them.
 - A long tie's fourth column of residuals goes by the lowest chi-square, also with strays. So the
   best reading may have a row but no residuals.
 
