@@ -56,6 +56,13 @@ pub fn rounding(hole_count: Int, span: F64, squares: F64) -> F64 {
   error * (2.0 * (count * squares).sqrt() + count * error)
 }
 
+// Returns the place of each ideal hole at which something was measured, once and in rising order.
+fn measured_places(holes: [Hole]) -> List<Int> {
+  var places = holes.map(hole => hole.place).sorted()
+  places.dedup()
+  places
+}
+
 // Counts the ideal holes at which something was measured, once or more.
 pub fn count_measured(holes: [Hole]) -> Int { Set.of(holes.map(hole => hole.place)).size }
 
@@ -89,8 +96,7 @@ pub spec fn is_lone(holes: [Hole], place: Int) -> Bool {
 pub fn lone_place(holes: [Hole]) -> Int? {
   claim every place: Int { (result == place) == is_lone(holes, place) }
 
-  var places = holes.map(hole => hole.place).sorted()
-  places.dedup()
+  places = measured_places(holes)
   if places.size < 3 { return none }
 
   proof only_an_end_can_be_lone(holes, places)
@@ -127,4 +133,70 @@ proof fn only_an_end_can_be_lone(holes: [Hole], places: [Int]) {
   prove every hole in holes {
     hole.place == first or hole.place == last or second <= hole.place <= next_to_last
   }
+}
+
+spec fn has_three_places(holes: [Hole]) -> Bool {
+  any a in holes {
+    any b in holes {
+      any c in holes {
+        a.place != b.place and a.place != c.place and b.place != c.place
+      }
+    }
+  }
+}
+
+// Whether something was measured at three or more holes, all a multiple of `stride` apart.
+pub spec fn has_stride(holes: [Hole], stride: Int) -> Bool {
+  stride > 1
+    and has_three_places(holes)
+    and every hole in holes { is_multiple(hole.place - holes[0].place, stride) }
+}
+
+spec fn is_multiple(number: Int, of: Int) -> Bool {
+  if of == 0 { number == 0 } else { number % of == 0 }
+}
+
+pub spec fn is_largest_stride(holes: [Hole], stride: Int) -> Bool {
+  has_stride(holes, stride) and every other: Int {
+    if has_stride(holes, other) { other <= stride }
+  }
+}
+
+// Returns the largest number that divides every gap between three or more measured holes, if it's
+// over 1. A pitch that many times as wide leaves the same residuals.
+pub fn largest_stride(holes: [Hole]) -> Int? {
+  claim if result is some(stride) { is_largest_stride(holes, stride) }
+  claim if result is none {
+    every stride: Int { not has_stride(holes, stride) }
+  }
+
+  places = measured_places(holes)
+  if places.size < 3 { return none }
+
+  var stride = 0
+  for at, hole in holes {
+    invariant stride >= 0
+    invariant every done in holes[..at] { is_multiple(done.place - holes[0].place, stride) }
+    invariant every other: Int {
+      if has_stride(holes, other) { is_multiple(stride, other) }
+    }
+
+    common = stride.gcd(hole.place - holes[0].place)
+    prove every done in holes[..at] { is_multiple(done.place - holes[0].place, common) } by {
+      multiples_chain(done.place - holes[0].place, stride, common)
+    }
+
+    stride = common
+  }
+
+  prove stride > 0
+  if stride > 1 { stride } else { none }
+}
+
+proof fn multiples_chain(a: Int, b: Int, c: Int) {
+  require b >= 0, c >= 0, is_multiple(a, b), is_multiple(b, c)
+
+  claim is_multiple(a, c)
+
+  if b > 0 { prove a == (a / b * (b / c)) * c }
 }

@@ -39,6 +39,18 @@ test "an end hole is lone if its gap is more than half the edge" {
   expect lone_place(wrap(offsets, 1.0)) == lone
 }
 
+test "the stride is the largest number that divides every gap between three or more holes" {
+  (offsets, stride) = each<(List<F64>, Int?)>(
+    ([0.0, 2.0, 4.0], 2),
+    ([0.0, 4.0, 10.0], 2),
+    ([0.0, 6.0, 18.0, 18.01], 6),
+    ([0.0, 6.0, 10.0, 15.0], none),
+    ([0.0, 2.0, 4.0, 5.0], none),
+    ([0.0, 0.01, 4.0, 4.01], none),
+  )
+  expect largest_stride(wrap(offsets, 1.0)) == stride
+}
+
 test "residuals are distances to the nearest hole of one evenly spaced row" (
   row: Row,
   hundredths: PitchHundredths,

@@ -126,6 +126,17 @@ test "with --catalog, a chosen pitch's warnings go to standard error" with scena
   })
 }
 
+test "with --catalog, a doubled gauge is warned of on standard error, whatever is set aside"
+    with scenarios {
+  stderr = "Warning: the measured holes are all a multiple of 2 holes apart.\n"
+    + "A pitch of 2.8571 mm, which is outside the range, fits as well.\n"
+  with_tool(() => {
+    input = "0 2.86 5.71 8.57 9.3 11.43 14.29 17.14 20"
+    expect run_command("{usual} --strays 1 --catalog", input: input)
+      == CommandResult { exit_code: 0, stdout: "perf 14, 1 set aside\n", stderr }
+  })
+}
+
 test "moving the ruler's zero changes only the positions that are shown" with scenarios {
   with_tool(() => {
     before = run_command(usual, input: edge).stdout

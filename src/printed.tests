@@ -172,6 +172,45 @@ test "a chosen pitch's lone hole gets a warning at any zero, and nothing else do
   })
 }
 
+// A few holes of a stamp that may be two or three times as coarse. Some are measured twice.
+fn coarse_edge(edit rng: random.Rng) -> List<Int> {
+  pitch = rng.between(1450, 1750) * rng.between(1, 3)
+  places = [0, rng.between(1, 6)] + List.filled_by(rng.below(5), _ => rng.below(7))
+  places.map(place => place * pitch + rng.between(-70, 70))
+}
+
+// Tries each number on the gaps between the hole numbers in a chosen pitch's table.
+fn Printed.stride(self) -> Int? {
+  var holes = @rows.map(row => row[1])
+  holes.dedup()
+  if holes.size < 3 { return none }
+
+  for stride in reverse 2..30 {
+    if holes.all(a => holes.all(b => (a - b).floor_mod(F64(stride)) == 0.0)) { return stride }
+  }
+
+  none
+}
+
+test "a chosen pitch is warned of just when its holes are all a multiple apart" (seed: u32)
+    with scenarios {
+  var rng = random.new(seed)
+  edges = List.filled_by(8, _ => coarse_edge(edit rng))
+  scenarios.run(main.main, autostart: false, () => {
+    for edge in edges {
+      printed = run_on(edge, "1.2")
+      owed = if printed.exit_code == 1 { none } else { printed.stride() }
+      expect printed.summary.count("a multiple of") == if owed is none { 0 } else { 1 }
+      stride = owed else continue
+      (_, some(rest)) = printed.summary.cut_text("a multiple of {stride} holes apart.\n")
+        else panic("the warning gives another number")
+      wider = numbers(rest)[0]
+      expect wider.is_near(F64(stride) * printed.pitches[0], 0.00005001 * F64(stride + 1))
+      expect wider > 2.2
+    }
+  })
+}
+
 test "a tie shows the residuals of its widest pitches and of the one that fits best" (seed: u32)
     with scenarios {
   var rng = random.new(seed)

@@ -32,6 +32,15 @@ pub fn Report.chosen(self, fit: Fit) -> Text {
     if circle.is_lone(fit.holes, place) { result.contains(lone_hole_warning(place)) }
   }
 
+  // So are holes that are all a multiple apart, by the largest such number.
+  claim before Report.stride_warning(_, warned, stride) {
+    identical(warned, fit) and circle.is_largest_stride(fit.holes, stride)
+  }
+
+  claim if (any stride: Int { circle.has_stride(fit.holes, stride) }) {
+    any Report.stride_warning(_, _, _) returned warning { result.contains(warning) }
+  }
+
   pitch_error = rounded_up(fit.pitch_error(@uncertainty), @length_places())
   gauge_error = rounded_up(fit.gauge_error(@uncertainty), @gauge_places())
   strays_line = if @counts_strays([fit]) {
@@ -62,9 +71,21 @@ pub fn Report.warnings(self, fit: Fit) -> List<Text> {
     if circle.is_lone(fit.holes, place) { result.has(lone_hole_warning(place)) }
   }
 
+  claim before Report.stride_warning(_, warned, stride) {
+    identical(warned, fit) and circle.is_largest_stride(fit.holes, stride)
+  }
+
+  claim if (any stride: Int { circle.has_stride(fit.holes, stride) }) {
+    any Report.stride_warning(_, _, _) returned warning { result.has(warning) }
+  }
+
   var warnings = List<Text>()
   if not fit.is_within_noise { warnings.push(@poor_fit_warning()) }
   if fit.pitch == @range.low or fit.pitch == @range.high { warnings.push(range_end_warning) }
+  if circle.largest_stride(fit.holes) is some(stride) {
+    warnings.push(@stride_warning(fit, stride))
+  }
+
   if circle.lone_place(fit.holes) is some(place) { warnings.push(lone_hole_warning(place)) }
   warnings
 }
@@ -73,6 +94,7 @@ pub fn Report.tied(self, fits: [Fit]) -> Text {
   require not fits.is_empty()
 
   claim lone_hole_warning never called
+  claim Report.stride_warning never called
 
   // The report has the residuals of the first pitch, which is the widest, and of one that fits
   // best.
@@ -133,6 +155,15 @@ fn Report.poor_fit_warning(self) -> Text {
 
 const range_end_warning =
   "Warning: this pitch is at an end of the range. A better one may lie outside.\n"
+
+// The wider pitch can't be in the range, or it would have tied.
+fn Report.stride_warning(self, fit: Fit, stride: Int) -> Text {
+  """
+    Warning: the measured holes are all a multiple of {stride} holes apart.
+    A pitch of {@length(F64(stride) * fit.pitch)} mm, which is outside the range, fits as well.
+
+    """
+}
 
 fn lone_hole_warning(place: Int) -> Text {
   """

@@ -436,3 +436,63 @@ test "a tie in which no reading is sound only gains the warning's last line" {
   expect report_on(row, 0.003, low: 0.7, most: 2)
     == plain.replace(end, "{end}Setting aside up to 2 wouldn't make it fit.\n")
 }
+
+test "a stamp that's coarser than the range gets a warning of its own pitch" {
+  expect report_on("0 2.86 5.71 8.57 11.43 14.29 17.14 20") == """
+    Pitch         1.4286 ± 0.0024 mm
+    Gauge         14.000 ± 0.023 holes in 2 cm
+    Holes         8 measured, 7 missing
+    RMS residual  0.0027 mm
+    Chi-square    0.1
+
+    Warning: the measured holes are all a multiple of 2 holes apart.
+    A pitch of 2.8571 mm, which is outside the range, fits as well.
+
+    Position  Hole  Residual
+      0.0000     1    0.0000
+      2.8600     3   +0.0029
+      5.7100     5   -0.0043
+      8.5700     7   -0.0014
+     11.4300     9   +0.0014
+     14.2900    11   +0.0043
+     17.1400    13   -0.0029
+     20.0000    15    0.0000
+
+    """
+}
+
+test "the warning of a wider pitch comes before that of a lone hole" {
+  expect report_on("0 4.81 9.58 28.81", low: 1.5, high: 1.7) == """
+    Pitch         1.6005 ± 0.0022 mm
+    Gauge         12.496 ± 0.018 holes in 2 cm
+    Holes         4 measured, 15 missing
+    RMS residual  0.0118 mm
+    Chi-square    0.6
+
+    Warning: the measured holes are all a multiple of 3 holes apart.
+    A pitch of 4.8014 mm, which is outside the range, fits as well.
+
+    Warning: this pitch rests on hole 19, which stands alone beyond a long gap.
+    If it isn't a true hole, the pitch may be wrong.
+
+    Position  Hole  Residual
+      0.0000     1   +0.0033
+      4.8100     4   +0.0118
+      9.5800     7   -0.0196
+     28.8100    19   +0.0046
+
+    """
+}
+
+test "the warning of a wider pitch follows those of a poor fit and of an end of the range" {
+  expect report_on("0 3.2 6.4 9.6", 0.003, low: 1.5, high: 1.59).contains("""
+    Look for a stray position, or try a wider range of pitches.
+
+    Warning: this pitch is at an end of the range. A better one may lie outside.
+
+    Warning: the measured holes are all a multiple of 2 holes apart.
+    A pitch of 3.18000 mm, which is outside the range, fits as well.
+
+    Position
+    """)
+}
