@@ -96,6 +96,23 @@ test "a tiny error isn't shown as zero" {
   expect text.contains("2.0000 ± 0.0001 mm") and text.contains("10.000 ± 0.001 holes")
 }
 
+test "an error that's exact in the printed places isn't rounded up" {
+  expect report_on("0 0 1.6 1.6", 0.07, 1.4, 1.8) == """
+    Pitch         1.6000 ± 0.0700 mm
+    Gauge         12.500 ± 0.547 holes in 2 cm
+    Holes         2 measured, 0 missing
+    RMS residual  0.0000 mm
+    Chi-square    0.0
+
+    Position  Hole  Residual
+      0.0000     1    0.0000
+      0.0000     1    0.0000
+      1.6000     2    0.0000
+      1.6000     2    0.0000
+
+    """
+}
+
 test "a position is shown as it was measured, however far away the ruler's zero is" {
   text = report_on("999999999990.1 999999999991.7003 999999999993.3001")
   expect text.contains("\n999999999990.1000 ") and text.contains("\n999999999993.3001 ")
