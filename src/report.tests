@@ -1,3 +1,4 @@
+import random
 import ./strays { estimate_with_strays }
 
 // Reports on the positions, for pitches from `low` to `high`.
@@ -111,6 +112,34 @@ test "an error that's exact in the printed places isn't rounded up" {
       1.6000     2    0.0000
 
     """
+}
+
+// Writes the least number with so many places that's no less than the fraction, with no floats.
+fn least_above(numerator: Int, denominator: Int, places: Int) -> Text {
+  scale = 10.pow(places)
+  units = (numerator * scale).ceil_div(denominator)
+  "{units / scale}.{(units % scale).zero_pad(places)}"
+}
+
+// With two holes that are each measured 2n² times, the pitch's error is the uncertainty divided by
+// n times their gap. So both errors are fractions, and often exact in the printed places.
+test "each ± is the least that can be printed without understating the error" (seed: u32) {
+  var rng = random.new(seed)
+  for _ in 0..20 {
+    (n, gap) = (rng.between(1, 3), rng.between(1, 2))
+    hundredths = [125, 150, 160, 200, 250][rng.below(5)]
+    picometers = rng.between(11, 80) * 1_000_000 + [0, 0, 1, -1][rng.below(4)]
+
+    (pitch, noise) = (F64(hundredths) / 100.0, F64(rng.below(30)) / 1000.0)
+    four = [-noise, noise, F64(gap) * pitch - noise, F64(gap) * pitch + noise]
+    row = four.map(at => "{at.to_fixed(3)} ").join("").repeat(n * n)
+    (low, high) = (pitch * (0.99 - 0.1 * rng.float()), pitch * (1.01 + 0.1 * rng.float()))
+    text = report_on(row, F64(picometers) / 1e9, low, high)
+
+    pitch_error = least_above(picometers, 1_000_000_000 * n * gap, 4)
+    gauge_error = least_above(20 * picometers, 100_000 * n * gap * hundredths * hundredths, 3)
+    expect text.contains("± {pitch_error} mm") and text.contains("± {gauge_error} holes")
+  }
 }
 
 test "a position is shown as it was measured, however far away the ruler's zero is" {
