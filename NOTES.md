@@ -71,4 +71,5 @@ The rest are the builder's choices:
   approximation that's high by up to about 0.35.
 - With `--catalog`, an end that's under an exact middle by less than a trillionth of the gauge, and
   less than a standard error, goes up with it. That's room for the arithmetic's rounding.
-- Lengths have four decimal places, or up to eight for a finer uncertainty. Each ± is rounded up.
+- Lengths have four decimal places, or up to eight for a finer uncertainty. A ± that's within a
+  trillionth of itself of a value in those places prints as that value. Any other is rounded up.

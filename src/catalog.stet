@@ -1,12 +1,8 @@
 // Gives a gauge as a catalog prints it: to the nearest quarter, or as two if the ± leaves doubt.
-import ./estimate { Fit }
+import ./estimate { Fit, rounding_room }
 import ./search { Length }
 
 const fraction_signs: List<Text> = ["", "¼", "½", "¾"]
-
-// Floats put the gauge off by up to about 4e-15 of itself, so an end that's really an exact middle
-// may come out just under it. This much more carries it up, and is far less than a report shows.
-const rounding_room = 1e-12
 
 // Returns the line for a stock list, such as "perf 12¼ to 12¾, 1 set aside".
 pub fn line(fit: Fit, uncertainty: Length) -> Text {
@@ -24,7 +20,8 @@ fn bounds(gauge: F64, error: F64) -> (F64, F64) {
   // The quarter that's nearest to the gauge is never left out.
   claim result.0 <= nearest_quarters(gauge) <= result.1
 
-  // The room is never more than the error, so the lower end can't pass the gauge itself.
+  // An end that's really an exact middle may come out just under it, and the room carries it up.
+  // It's never more than the error, so the lower end can't pass the gauge itself.
   room = min(gauge * rounding_room, error)
   (below, above) = (2.0 * error - room, 2.0 * error + room)
   prove 0.0 <= room <= error

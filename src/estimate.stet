@@ -9,6 +9,11 @@ import ./verdict { Edge, is_among }
 
 const gauge_length = 20.0  // A gauge counts the holes in two centimeters.
 
+// Floats put a gauge or an error off by a few times 1e-15 of itself, which matters when its true
+// value is just where a rounding turns. This share covers that, and is far less than a report
+// shows.
+pub const rounding_room = 1e-12
+
 // A position that's set aside.
 pub data Stray {
   index: Int,     // among all the positions, in order along the edge

@@ -1,7 +1,7 @@
 // Words an estimate for the terminal.
 import unicode
 import ./circle
-import ./estimate { Fit }
+import ./estimate { Fit, rounding_room }
 import ./ruler { Position }
 import ./search { Length, PitchRange }
 import ./strays { Allowance }
@@ -241,10 +241,14 @@ fn Report.gauge(self, gauge: F64) -> Text { gauge.to_fixed(@gauge_places()) }
 
 fn chi_square_text(fit: Fit) -> Text { fit.chi_square.to_fixed(1) }
 
-// An error is rounded up, so that a long edge doesn't claim to be exact.
+// An error is rounded up, so that a long edge doesn't claim to be exact. One that only floats put
+// over a printed value is that value.
 fn rounded_up(error: F64, places: Int) -> Text {
   scale = F64.from_decimal(1, places)
-  ((error * scale).ceil() / scale).to_fixed(places)
+  units = error * scale
+  is_exact = units.is_near(units.round(), units * rounding_room)
+  whole = if is_exact { units.round() } else { units.ceil() }
+  (whole / scale).to_fixed(places)
 }
 
 // A number that rounds to zero gets no sign.
