@@ -23,20 +23,19 @@ pub spec fn Contest.has_no_rival(self, offsets: [F64]) -> Bool {
   }
 }
 
-// Whether every distinct pitch in the range is ruled out, or has one of `shown` to stand for it.
-pub spec fn Contest.has_every_rival(self, offsets: [F64], shown: [Candidate]) -> Bool {
+// Whether every distinct pitch in the range is ruled out, or has one of `rivals` to stand for it.
+pub spec fn Contest.has_every_rival(self, offsets: [F64], rivals: [Candidate]) -> Bool {
   every pitch: Length {
     if @is_contender(pitch) {
       has_floor(offsets, pitch, @edge.ceiling(@best, pitch), 0)
-        or any other in shown { @stands_for(offsets, other, pitch) }
+        or any other in rivals { @stands_for(offsets, other, pitch) }
     }
   }
 }
 
-// Whether `shown` has a rival to the best, and nothing but the best and its rivals.
-pub spec fn Contest.is_real_tie(self, shown: [Candidate]) -> Bool {
-  (any other in shown { @is_rival(other) })
-    and every other in shown { identical(other, @best) or @is_rival(other) }
+// Whether there's a rival to the best, and nothing but rivals.
+pub spec fn Contest.is_real_tie(self, rivals: [Candidate]) -> Bool {
+  not rivals.is_empty() and every other in rivals { @is_rival(other) }
 }
 
 // The half always fits as well, since every ideal hole of a pitch is also one of its half's.
@@ -66,7 +65,6 @@ pub fn Contest.judge(self, survey: Survey) -> Verdict {
   claim if @range.has(@best.pitch / 2.0) { result is :tied(_, _) }
   claim if result is :tied(best, rivals) {
     identical(best, @best)
-      and not rivals.is_empty()
       and @is_real_tie(rivals)
       and @has_every_rival(survey.offsets, rivals)
       and every rival in rivals {

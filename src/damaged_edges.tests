@@ -5,6 +5,7 @@ import random
 import ./estimate { Estimate, Fit, estimate }
 import ./ruler { Position }
 import ./search { Length, PitchRange }
+import ./shown { shown_fits }
 import ./verdict { Edge }
 
 type Damage = scattered | every_second | every_third | long_tear | all_but_the_ends
@@ -41,9 +42,20 @@ fn Sample.points(self) -> List<F64> {
 
 fn Sample.span(self) -> F64 { search.span(@points()) }
 
+fn Sample.positions(self) -> List<Position> {
+  ruler.parse_positions(@points().map(point => point.to_fixed(20)).join(" "))
+}
+
+fn Sample.range(self, low: F64, high: F64) -> PitchRange {
+  PitchRange { low: low * @pitch, high: high * @pitch }
+}
+
 fn Sample.estimate(self, low: F64, high: F64) -> Estimate {
-  positions = ruler.parse_positions(@points().map(point => point.to_fixed(20)).join(" "))
-  estimate(positions, @uncertainty, PitchRange { low: low * @pitch, high: high * @pitch })
+  estimate(@positions(), @uncertainty, @range(low, high))
+}
+
+fn Sample.shown(self, low: F64, high: F64) -> List<Fit> {
+  shown_fits(@positions(), @uncertainty, @range(low, high))
 }
 
 // Whether the errors are ones that the uncertainty explains, as they are on nearly every edge.
@@ -61,12 +73,13 @@ test "no damage hides the true pitch, at any uncertainty" (seed: u32, damage: Da
   sample = Sample.random(edit rng, damage)
   if not sample.is_within_noise() { return }
 
-  match sample.estimate(1.0 - 0.45 * rng.float(), 1.0 + 2.5 * rng.float().powi(3)) {
-    :chosen(fit) => expect sample.holes_lost(fit, sample.pitch).abs() < 0.5 and fit.is_within_noise
-    :tied(fits) => expect fits.any(fit => {
+  fits = sample.shown(1.0 - 0.45 * rng.float(), 1.0 + 2.5 * rng.float().powi(3))
+  if fits is [chosen] {
+    expect sample.holes_lost(chosen, sample.pitch).abs() < 0.5 and chosen.is_within_noise
+  } else {
+    expect fits.any(fit => {
       sample.holes_lost(fit, sample.pitch).abs() <= 1.000001 and fit.is_within_noise
     })
-    :unusable(problem) => panic("the edge was refused: {problem.message}")
   }
 }
 
@@ -100,7 +113,7 @@ test "a pitch and its half are both shown, however well they fit" (seed: u32, da
     errors: drawn.places.map(_ => drawn.pitch * 0.01 * rng.float()),
   }
 
-  :tied(fits) = sample.estimate(0.49, 1.01) else panic("there's no tie")
+  fits = sample.shown(0.49, 1.01)
   is_shown_twice = fits.any(whole => fits.any(half => {
     half.pitch.is_near(whole.pitch / 2.0, sample.pitch * 1e-7)
   }))
@@ -121,7 +134,7 @@ fn Sample.with_stray(edit rng: random.Rng) -> Sample {
 fn Estimate.least_chi_square(self) -> F64 {
   match self {
     :chosen(fit) => fit.chi_square
-    :tied(fits) => fits.map(fit => fit.chi_square).min() else panic("a tie has fits")
+    :tied(best, _) => best.chi_square
     :unusable(problem) => panic("the edge was refused: {problem.message}")
   }
 }

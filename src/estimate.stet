@@ -5,7 +5,7 @@ import ./gap { has_floor }
 import ./ruler { Position }
 import ./search { Candidate, Length, PitchRange, Squares, is_scored }
 import ./survey { Survey }
-import ./verdict { Edge, is_among }
+import ./verdict { Edge }
 
 const gauge_length = 20.0  // A gauge counts the holes in two centimeters.
 
@@ -37,10 +37,7 @@ pub table Problem | message: LogLine {
   too_long        | "the edge is over 100,000 times the smallest pitch, which is too much to search"
 }
 
-pub type Estimate =
-  | chosen(Fit)
-  | tied(List<Fit>)  // widest pitch first
-  | unusable(Problem)
+pub type Estimate = chosen(Fit) | tied(best: Fit, rivals: List<Fit>) | unusable(Problem)
 
 pub fn Fit.gauge(self) -> F64 { gauge_length / @pitch }
 
@@ -72,11 +69,11 @@ spec fn is_best(offsets: [F64], range: PitchRange, best: Candidate) -> Bool {
   }
 }
 
-// Whether `shown` is the best pitch and its rivals, with none left out.
-spec fn is_whole_tie(offsets: [F64], contest: Contest, shown: [Candidate]) -> Bool {
+// Whether the contest's pitch is the best, and these are its rivals, with none left out.
+spec fn is_whole_tie(offsets: [F64], contest: Contest, rivals: [Candidate]) -> Bool {
   is_best(offsets, contest.range, contest.best)
-    and contest.is_real_tie(shown)
-    and contest.has_every_rival(offsets, shown)
+    and contest.is_real_tie(rivals)
+    and contest.has_every_rival(offsets, rivals)
 }
 
 pub fn estimate(positions: [Position], uncertainty: Length, range: PitchRange) -> Estimate {
@@ -102,23 +99,17 @@ pub fn estimate(positions: [Position], uncertainty: Length, range: PitchRange) -
     }
   }
 
-  claim if result is :tied(fits) {
-    fits.size >= 2 and every fit in fits {
-      range.has(fit.pitch) and fit.is_of(measured, Edge.of(measured, uncertainty))
-    }
-  }
-
-  claim if result is :tied(fits) {
-    every fit in fits { fit.pitch <= fits[0].pitch }
+  claim if result is :tied(first, others) {
+    edge = Edge.of(measured, uncertainty)
+    first.is_of(measured, edge)
+      and not others.is_empty()
+      and every fit in others { range.has(fit.pitch) and fit.is_of(measured, edge) }
   }
 
   // A tie is the best pitch in the whole range and its rivals, with none left out.
-  claim if result is :tied(fits) {
-    edge = Edge.of(measured, uncertainty)
-    shown = fits.map(fit => fit.candidate())
-    any best in shown {
-      is_whole_tie(measured, Contest.of(measured, edge, range, best), shown)
-    }
+  claim if result is :tied(first, others) {
+    contest = Contest.of(measured, Edge.of(measured, uncertainty), range, first.candidate())
+    is_whole_tie(measured, contest, others.map(fit => fit.candidate()))
   }
 
   // Positions are refused only for the reason that's given.
@@ -147,10 +138,9 @@ pub fn estimate(positions: [Position], uncertainty: Length, range: PitchRange) -
       :chosen(describe(offsets, edge, best))
     }
     :tied(_, rivals) => {
-      spec found = rivals
-      fits = describe_all(offsets, edge, rivals + [best])
-      proof order_keeps_a_tie_whole(offsets, contest, found, fits.map(fit => fit.candidate()))
-      :tied(fits)
+      fits = rivals.map(rival => describe(offsets, edge, rival))
+      prove identical(fits.map(fit => fit.candidate()), rivals)
+      :tied(describe(offsets, edge, best), fits)
     }
   }
 }
@@ -172,47 +162,8 @@ proof fn no_rival_is_out_of_reach(offsets: [F64], contest: Contest) {
   }
 }
 
-proof fn order_keeps_a_tie_whole(
-  offsets: [F64],
-  contest: Contest,
-  rivals: [Candidate],
-  shown: [Candidate],
-) {
-  require identical(contest, Contest.of(offsets, contest.edge, contest.range, contest.best))
-  require is_whole_tie(offsets, contest, rivals)
-  require every other in shown { is_among(other, rivals + [contest.best]) }
-  require every other in rivals + [contest.best] { is_among(other, shown) }
-
-  claim any best in shown {
-    is_whole_tie(offsets, Contest.of(offsets, contest.edge, contest.range, best), shown)
-  }
-
-  prove every other in rivals { is_among(other, shown) }
-  prove is_among(contest.best, shown)
-  prove contest.is_real_tie(shown)
-  prove contest.has_every_rival(offsets, shown)
-}
-
 fn is_one_hole(offsets: [F64], candidate: Candidate) -> Bool {
   circle.wrap(offsets, candidate.pitch).all(hole => hole.place == 0)
-}
-
-// The widest pitch comes first.
-fn describe_all(offsets: [F64], edge: Edge, candidates: [Candidate]) -> List<Fit> {
-  proved require every candidate in candidates { is_scored(offsets, candidate, 0) }
-
-  claim result.size == candidates.size
-  claim every fit in result { fit.pitch <= result[0].pitch }
-  claim every fit in result {
-    fit.is_of(offsets, edge) and is_among(fit.candidate(), candidates)
-  }
-
-  claim every candidate in candidates {
-    any fit in result { identical(fit.candidate(), candidate) }
-  }
-
-  widest_first = candidates.sorted_by(candidate => -candidate.pitch)
-  widest_first.map(candidate => describe(offsets, edge, candidate))
 }
 
 pub fn describe(offsets: [F64], edge: Edge, candidate: Candidate) -> Fit {

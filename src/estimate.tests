@@ -1,3 +1,5 @@
+import ./shown { shown_fits }
+
 const usual = PitchRange { low: 1.2, high: 2.2 }
 
 fn estimate_text(text: Str, uncertainty: Length, range: PitchRange) -> Estimate {
@@ -5,12 +7,8 @@ fn estimate_text(text: Str, uncertainty: Length, range: PitchRange) -> Estimate 
 }
 
 // Returns the pitches that the user would see, to the micrometer.
-fn Estimate.pitches(self) -> List<F64> {
-  match self {
-    :chosen(fit) => [fit.pitch.round_to(3)]
-    :tied(fits) => fits.map(fit => fit.pitch.round_to(3))
-    :unusable(_) => []
-  }
+fn pitches(text: Str, uncertainty: Length, range: PitchRange) -> List<F64> {
+  shown_fits(ruler.parse_positions(text), uncertainty, range).map(fit => fit.pitch.round_to(3))
 }
 
 test "a damaged edge gives its pitch, gauge and residuals" {
@@ -26,32 +24,32 @@ test "a damaged edge gives its pitch, gauge and residuals" {
 
 test "a pitch ties with its half and its third, even at the ends of the range" {
   row = "0 1.8 3.6 5.4 9"
-  expect estimate_text(row, 0.02, PitchRange { low: 0.9, high: 1.8 }).pitches() == [1.8, 0.9]
-  expect estimate_text(row, 0.02, PitchRange { low: 0.5, high: 2.0 }).pitches() == [1.8, 0.9, 0.6]
-  expect estimate_text(row, 0.02, PitchRange { low: 1.0, high: 2.0 }).pitches() == [1.8]
+  expect pitches(row, 0.02, PitchRange { low: 0.9, high: 1.8 }) == [1.8, 0.9]
+  expect pitches(row, 0.02, PitchRange { low: 0.5, high: 2.0 }) == [1.8, 0.9, 0.6]
+  expect pitches(row, 0.02, PitchRange { low: 1.0, high: 2.0 }) == [1.8]
 }
 
 test "rounding doesn't break a tie, however fine the uncertainty" {
   range = PitchRange { low: 720.0, high: 1920.0 }
-  expect estimate_text("0 1594 3125 4826", 0.000001, range).pitches() == [1600.9, 800.45]
-  expect estimate_text("0 1575 3228 4727", 0.000001, range).pitches() == [1583.4, 791.7]
+  expect pitches("0 1594 3125 4826", 0.000001, range) == [1600.9, 800.45]
+  expect pitches("0 1575 3228 4727", 0.000001, range) == [1583.4, 791.7]
 }
 
 test "losing every other hole gives a tie, and one hole between them settles it" {
   range = PitchRange { low: 1.2, high: 3.5 }
-  expect estimate_text("0 3.2 6.4 9.6", 0.02, range).pitches() == [3.2, 1.6]
-  expect estimate_text("0 3.2 4.8 6.4 9.6", 0.02, range).pitches() == [1.6]
+  expect pitches("0 3.2 6.4 9.6", 0.02, range) == [3.2, 1.6]
+  expect pitches("0 3.2 4.8 6.4 9.6", 0.02, range) == [1.6]
 }
 
 test "a long tear ties the counts of holes across it, unless the measurements are fine enough" {
   row = "0 1.6 32 33.6"
-  expect estimate_text(row, 0.03, usual).pitches() == [1.684, 1.6, 1.524]
-  expect estimate_text(row, 0.01, usual).pitches() == [1.6]
+  expect pitches(row, 0.03, usual) == [1.684, 1.6, 1.524]
+  expect pitches(row, 0.01, usual) == [1.6]
 }
 
 test "a repeated position is a new measurement, so a list that's given twice may settle a tie" {
   row = "0 1.6 32 33.6"
-  expect estimate_text(row, 0.022, usual) is :tied(_)
+  expect estimate_text(row, 0.022, usual) is :tied(_, _)
   :chosen(once) = estimate_text(row, 0.01, usual) else panic("no pitch")
   :chosen(twice) = estimate_text("{row} {row}", 0.022, usual) else panic("no pitch")
   expect twice.pitch_error(0.022).is_near(once.pitch_error(0.022) / (2.0).sqrt(), 1e-12)
@@ -60,12 +58,12 @@ test "a repeated position is a new measurement, so a list that's given twice may
 test "a rival between two steps of the scan ties, whatever the range" {
   row = "-0.128 1.445 3.195 4.589 6.009 7.723"
   range = PitchRange { ..usual, low: each(1.2, 1.3, 1.41) }
-  expect estimate_text(row, 0.15, range).pitches() == [1.553, 1.413]
+  expect pitches(row, 0.15, range) == [1.553, 1.413]
 }
 
 test "two holes are enough, if only one count fits between them" {
-  expect estimate_text("0 1.6", 0.02, usual).pitches() == [1.6]
-  expect estimate_text("0 6", 0.02, usual).pitches() == [2.0, 1.5, 1.2]
+  expect pitches("0 1.6", 0.02, usual) == [1.6]
+  expect pitches("0 6", 0.02, usual) == [2.0, 1.5, 1.2]
 }
 
 test "a stray hole makes a poor fit" {
@@ -76,11 +74,11 @@ test "a stray hole makes a poor fit" {
 test "a hole that can be numbered either way ties two pitches, even within half a hole" {
   // 2.41 is midway between two ideal holes. The chi-squares are 198.3 and 199.7.
   torn = "0.04 1.59 2.41 6.38 12.69 14.32 17.37 19.08 20.59 22.24 23.83"
-  expect estimate_text(torn, 0.05, usual).pitches() == [1.601, 1.567]
+  expect pitches(torn, 0.05, usual) == [1.601, 1.567]
 
   // The last hole is the 20th or the 21st, and the noise explains either.
   row = List.filled_by(18, place => (1.6 * F64(place)).to_fixed(1)).join(" ") + " 31.2"
-  expect estimate_text(row, 0.11, usual).pitches() == [1.614, 1.586]
+  expect pitches(row, 0.11, usual) == [1.614, 1.586]
 }
 
 test "positions that show no spacing are refused" {

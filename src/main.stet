@@ -2,6 +2,7 @@
 import cli
 import io
 import ./catalog
+import ./lineup
 import ./report { Report }
 import ./ruler { Position }
 import ./search { Length, PitchRange }
@@ -71,10 +72,14 @@ fn main() -> u8 {
     }
   }
 
-  claim before Report.tied(_, shown) {
+  claim before lineup.listed(first, others) {
     any estimate_with_strays(_, _, _, _) returned found {
-      found is :tied(fits) and identical(fits, shown)
+      found is :tied(best, rivals) and identical(best, first) and identical(rivals, others)
     }
+  }
+
+  claim before Report.tied(_, shown) {
+    any lineup.listed(_, _) returned fits { identical(fits, shown) }
   }
 
   claim before catalog.line(shown, uncertainty) {
@@ -101,7 +106,7 @@ fn main() -> u8 {
     any estimate_with_strays(_, _, _, _) returned found {
       match found {
         :chosen(fit) => if fit.is_within_noise { exit is :chosen } else { exit is :poor_fit }
-        :tied(_) => exit is :tied
+        :tied(_, _) => exit is :tied
         :unusable(_) => false
       }
     }
@@ -130,7 +135,7 @@ fn main() -> u8 {
       print(catalog.line(fit, options.uncertainty), :chosen)
     }
     :chosen(fit) => print(page.chosen(fit), if fit.is_within_noise { :chosen } else { :poor_fit })
-    :tied(fits) => print(page.tied(fits), :tied)
+    :tied(best, rivals) => print(page.tied(lineup.listed(best, rivals)), :tied)
     :unusable(problem) => refuse(:bad_input, problem.message)
   }
 }

@@ -48,7 +48,7 @@ test "no way of numbering the holes fits better than the best that's shown" {
     points = scatter.map(at => F64(at) / 1000.0)
     found = match estimate(scatter.map(position), 1.0, usual) {
       :chosen(fit) => fit.chi_square
-      :tied(fits) => fits.map(fit => fit.chi_square).min() else panic("a tie has fits")
+      :tied(best, _) => best.chi_square
       // This refusal is right only if calling them all one hole is the best numbering.
       :unusable(:one_hole) => line_squares(points, [0, 0, 0, 0, 0], usual)
       :unusable(problem) => panic("the edge was refused: {problem.message}")
@@ -130,7 +130,7 @@ fn Case.near_rival(self, uncertainty: F64, best: Fit, side: F64) -> F64? {
 fn Case.shown(self, uncertainty: F64) -> List<Fit> {
   match estimate(@micrometers.map(position), uncertainty, @range) {
     :chosen(fit) => [fit]
-    :tied(fits) => fits
+    :tied(best, rivals) => (rivals + [best]).sorted_by(fit => -fit.pitch)
     :unusable(problem) => panic("the edge was refused: {problem.message}")
   }
 }

@@ -59,7 +59,7 @@ fn Sample.kept(self, fit: Fit) -> List<Position> {
 fn is_sound(result: Estimate) -> Bool {
   match result {
     :chosen(fit) => fit.is_within_noise
-    :tied(fits) => fits.any(fit => fit.is_within_noise)
+    :tied(best, _) => best.is_within_noise
     :unusable(problem) => panic("the edge was refused: {problem.message}")
   }
 }

@@ -44,8 +44,9 @@ pub spec fn Row.is_sound(self, best: Best) -> Bool {
     and @gives(best.aside, best.alone)
     and match best.alone {
       :chosen(fit) => identical(fit, best.fit) and not @range.has(fit.pitch / 2.0)
-      :tied(fits) => fits.size >= 2
-        and every fit in fits { @range.has(fit.pitch) and fit.pitch <= fits[0].pitch }
+      :tied(first, rivals) => @range.has(first.pitch)
+        and not rivals.is_empty()
+        and every rival in rivals { @range.has(rival.pitch) }
       :unusable(_) => false
     }
 }
@@ -85,7 +86,8 @@ pub fn Row.best_in(self, survey: Survey) -> Finding {
   alone = estimate(arcs.without(@positions, aside), @uncertainty, @range)
   fit = match alone {
     :chosen(chosen) => chosen
-    :tied(fits) => fits.min_by(tied => tied.squares) else panic("a tie has pitches")
+    :tied(first, rivals) =>
+      (rivals + [first]).min_by(tied => (tied.squares, -tied.pitch)) else panic("a tie has pitches")
     :unusable(:one_hole) => return :one_hole
     :unusable(_) => panic("enough positions are kept, and they span no more than they all do")
   }

@@ -1,4 +1,5 @@
 import random
+import ./lineup
 import ./strays { estimate_with_strays }
 
 // Reports on the positions, for pitches from `low` to `high`.
@@ -14,7 +15,7 @@ fn report_on(
   report = Report(positions, uncertainty, range, most)
   match estimate_with_strays(positions, uncertainty, range, most) {
     :chosen(fit) => report.chosen(fit)
-    :tied(fits) => report.tied(fits)
+    :tied(best, rivals) => report.tied(lineup.listed(best, rivals))
     :unusable(problem) => panic("the edge was refused: {problem.message}")
   }
 }

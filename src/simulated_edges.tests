@@ -1,8 +1,9 @@
 // Tries the estimate on made-up edges whose true pitch is known.
 import random
-import ./estimate { Estimate, estimate }
+import ./estimate { Fit, estimate }
 import ./ruler { Position }
 import ./search { Length, PitchRange }
+import ./shown { shown_fits }
 
 type Micrometers = Int where 0 <= it <= 20_000
 type TruePitch = Int where 1200 <= it <= 2200  // in micrometers
@@ -32,13 +33,7 @@ fn measure(survivors: Survivors, pitch: TruePitch) -> List<Position> {
   List.filled_by(places.size, i => position(places[i] * pitch + survivors[i].error))
 }
 
-fn shows(result: Estimate, places: [Int]) -> Bool {
-  fits = match result {
-    :chosen(fit) => List.filled(1, fit)
-    :tied(tied) => tied
-    :unusable(problem) => panic("the edge was refused: {problem.message}")
-  }
-
+fn shows(fits: [Fit], places: [Int]) -> Bool {
   fits.any(fit => fit.holes.map(hole => hole.place) == places)
 }
 
@@ -48,9 +43,9 @@ test "whichever holes are missing, the true pitch is chosen or is among the tied
   is_wide: Bool,
 ) {
   range = if is_wide { PitchRange { ..wide, low: 1.2 } } else { usual }
-  result = estimate(measure(survivors, pitch), uncertainty, range)
-  expect shows(result, true_places(survivors))
-  if result is :chosen(fit) {
+  fits = shown_fits(measure(survivors, pitch), uncertainty, range)
+  expect shows(fits, true_places(survivors))
+  if fits is [fit] {
     worst_error = fit.pitch_error(uncertainty) * F64(survivors.size).sqrt()
     expect fit.pitch.is_near(F64(pitch) / 1000.0, worst_error + 1e-9)
     expect fit.is_within_noise
@@ -61,10 +56,10 @@ test "a pitch and its half are both shown when both are in range" (
   survivors: Survivors,
   pitch: TruePitch,
 ) {
-  result = estimate(measure(survivors, pitch), uncertainty, wide)
+  fits = shown_fits(measure(survivors, pitch), uncertainty, wide)
   places = true_places(survivors)
-  expect result is :tied(_)
-  expect shows(result, places) and shows(result, places.map(place => 2 * place))
+  expect fits.size >= 2
+  expect shows(fits, places) and shows(fits, places.map(place => 2 * place))
 }
 
 test "no scatter of holes gets a pitch whose half is in range" (scatter: Scatter, is_fine: Bool) {
@@ -105,8 +100,7 @@ test "ordinary edges get an answer, and its standard error is honest" {
 test "on very noisy edges, a small pitch doesn't win just by being small" {
   var rng = random.new(2)
   for _ in 0..100 {
-    result = estimate(noisy_edge(edit rng, 1.6, 0.25), 0.25, PitchRange { low: 0.7, high: 2.0 })
-    :tied(fits) = result else panic("a pitch was chosen")
-    expect fits.any(fit => fit.pitch.is_near(1.6, 0.05))
+    fits = shown_fits(noisy_edge(edit rng, 1.6, 0.25), 0.25, PitchRange { low: 0.7, high: 2.0 })
+    expect fits.size >= 2 and fits.any(fit => fit.pitch.is_near(1.6, 0.05))
   }
 }

@@ -13,12 +13,13 @@ pub type Allowance = Int where 0 <= it <= 3
 
 const least_kept = 4
 
-// Whether each pitch is in the range, a chosen one's half isn't, and a tie begins with its widest.
+// Whether each pitch is in the range, a chosen one's half isn't, and a tie has a rival.
 spec fn is_well_formed(found: Estimate, range: PitchRange) -> Bool {
   match found {
     :chosen(fit) => range.has(fit.pitch) and not range.has(fit.pitch / 2.0)
-    :tied(fits) => fits.size >= 2
-      and every fit in fits { range.has(fit.pitch) and fit.pitch <= fits[0].pitch }
+    :tied(best, others) => range.has(best.pitch)
+      and not others.is_empty()
+      and every fit in others { range.has(fit.pitch) }
     :unusable(_) => true
   }
 }
@@ -94,13 +95,14 @@ fn judge(row: Row, best: Best, most: Allowance, surveys: [Survey]) -> Estimate {
   others = challenge(row, best, most).rivals(surveys)
   if not others.is_empty() {
     fits = others.map(rival => row.fit_at(rival.pitch, rival.strays))
-    return :tied((fits + [row.marked(best.fit, best.aside)]).sorted_by(fit => -fit.pitch))
+    return :tied(row.marked(best.fit, best.aside), fits)
   }
 
   // A tie of the kept positions alone should have given a rival. This keeps that, and so the rule
   // for a pitch's half, from resting on floats.
   match best.alone {
-    :tied(fits) => :tied(fits.map(fit => row.marked(fit, best.aside)))
+    :tied(first, fits) =>
+      :tied(row.marked(first, best.aside), fits.map(fit => row.marked(fit, best.aside)))
     else => :chosen(row.marked(best.fit, best.aside))
   }
 }

@@ -1,3 +1,5 @@
+import ./shown { shown_fits }
+
 const usual = PitchRange { low: 1.2, high: 2.2 }
 
 fn estimate_text(text: Str, most: Allowance, range: PitchRange = usual) -> Estimate {
@@ -5,48 +7,43 @@ fn estimate_text(text: Str, most: Allowance, range: PitchRange = usual) -> Estim
 }
 
 // Returns each pitch that the user would see, to the micrometer, and the indexes of its strays.
-fn readings(result: Estimate) -> List<(F64, List<Int>)> {
-  fits = match result {
-    :chosen(fit) => List.filled(1, fit)
-    :tied(tied) => tied
-    :unusable(problem) => panic("the edge was refused: {problem.message}")
-  }
-
+fn readings(text: Str, most: Allowance, range: PitchRange = usual) -> List<(F64, List<Int>)> {
+  fits = shown_fits(ruler.parse_positions(text), 0.03, range, most)
   fits.map(fit => (fit.pitch.round_to(3), fit.strays.map(stray => stray.index)))
 }
 
 test "no more are set aside than it takes" {
-  expect readings(estimate_text("0 1.6 3.2 4.8 6.4 8 9.6 11.2", each(1, 2, 3))) == [(1.6, [])]
-  expect readings(estimate_text("0 1.6 3.2 4.8 5.3 6.4 8 9.6", each(1, 2, 3))) == [(1.6, [4])]
+  expect readings("0 1.6 3.2 4.8 6.4 8 9.6 11.2", each(1, 2, 3)) == [(1.6, [])]
+  expect readings("0 1.6 3.2 4.8 5.3 6.4 8 9.6", each(1, 2, 3)) == [(1.6, [4])]
 }
 
 test "a repeated false position counts each time" {
   row = "0 1.6 3.2 4.8 5.3 5.3 6.4 8 9.6"
   expect estimate_text(row, 1) == estimate_text(row, 0)
-  expect readings(estimate_text(row, 2)) == [(1.6, [4, 5])]
+  expect readings(row, 2) == [(1.6, [4, 5])]
 }
 
 test "a nick that only the half explains doesn't get the half chosen" {
   row = "0 1.6 3.2 4.8 5.6 6.4 8 9.6"
   range = PitchRange { ..usual, low: 0.7 }
-  expect readings(estimate_text(row, 0, range)) == [(0.8, [])]
-  expect readings(estimate_text(row, 1, range)) == [(1.6, [4]), (0.8, [])]
+  expect readings(row, 0, range) == [(0.8, [])]
+  expect readings(row, 1, range) == [(1.6, [4]), (0.8, [])]
 }
 
 test "a pitch ties with its half, with the same stray set aside" {
-  result = estimate_text("0 1.6 3.2 4.8 5.2 6.4 8 9.6", 1, PitchRange { ..usual, low: 0.8 })
-  expect readings(result) == [(1.6, [4]), (0.8, [4])]
+  result = readings("0 1.6 3.2 4.8 5.2 6.4 8 9.6", 1, PitchRange { ..usual, low: 0.8 })
+  expect result == [(1.6, [4]), (0.8, [4])]
 }
 
 test "a nearer pitch ties if it sets aside as many, even if they're others" {
   // Either of the last two may be the hole, and each pulls the pitch its own way.
-  result = estimate_text("0 1.6 3.2 4.8 15.85 16.15", 1, PitchRange { low: 1.56, high: 1.64 })
-  expect readings(result) == [(1.616, [4]), (1.584, [5])]
+  result = readings("0 1.6 3.2 4.8 15.85 16.15", 1, PitchRange { low: 1.56, high: 1.64 })
+  expect result == [(1.616, [4]), (1.584, [5])]
 }
 
 test "a nearer pitch doesn't tie by setting aside more" {
-  result = estimate_text("0 1.6 3.2 4.8 16.35", 1, PitchRange { low: 1.59, high: 1.66 })
-  expect readings(result) == [(1.638, [])]
+  result = readings("0 1.6 3.2 4.8 16.35", 1, PitchRange { low: 1.59, high: 1.66 })
+  expect result == [(1.638, [])]
 }
 
 test "if no reading is sound, the estimate is the one without strays" {

@@ -130,7 +130,7 @@ fn Case.check(self) -> List<Fit> {
 
   fits = match result {
     :chosen(fit) => List.filled(1, fit)
-    :tied(tied) => tied
+    :tied(first, rivals) => (rivals + [first]).sorted_by(fit => -fit.pitch)
     :unusable(problem) => panic("the edge was refused: {problem.message}")
   }
 

@@ -207,7 +207,7 @@ fn Edge.extra_holes(self, best: Candidate, pitch: Length) -> Int {
   (@span / pitch - @span / best.pitch).round().to_int() else panic("the edge is searchable")
 }
 
-pub spec fn is_among(one: Candidate, candidates: [Candidate]) -> Bool {
+spec fn is_among(one: Candidate, candidates: [Candidate]) -> Bool {
   any candidate in candidates { identical(candidate, one) }
 }
 

@@ -1,0 +1,20 @@
+// Gives other tests the pitches that a user would see.
+import ./estimate { Fit }
+import ./lineup
+import ./ruler { Position }
+import ./search { Length, PitchRange }
+import ./strays { Allowance, estimate_with_strays }
+
+// Returns the one chosen pitch, or a tie's rows.
+pub fn shown_fits(
+  positions: [Position],
+  uncertainty: Length,
+  range: PitchRange,
+  most: Allowance = 0,
+) -> List<Fit> {
+  match estimate_with_strays(positions, uncertainty, range, most) {
+    :chosen(fit) => [fit]
+    :tied(best, rivals) => lineup.listed(best, rivals)
+    :unusable(problem) => panic("the edge was refused: {problem.message}")
+  }
+}
