@@ -543,3 +543,61 @@ test "the warning of a wider pitch follows those of a poor fit and of an end of 
     Position
     """)
 }
+
+test "a pitch at an end of the range is listed once" {
+  expect report_on("0.05 1.95 3.9", 0.1, low: 0.7) == """
+    No pitch chosen: 3 pitches can't be told apart at this uncertainty.
+
+    Pitch (mm)   Gauge  Missing  RMS residual  Chi-square
+        1.9250  10.390        0        0.0118         0.0
+        0.9625  20.779        2        0.0118         0.0
+        0.7000  28.571        4        0.1434         6.2
+
+    Residuals at 1.9250, 0.9625, 0.7000 mm, from left to right:
+    Position  Hole  Residual  Hole  Residual  Hole  Residual
+      0.0500     1   +0.0083     1   +0.0083     1   +0.1833
+      1.9500     2   -0.0167     3   -0.0167     4   -0.0167
+      3.9000     3   +0.0083     5   +0.0083     7   -0.1667
+
+    """
+}
+
+test "with strays, one pitch measured a little differently is listed once" {
+  row = "1.61 3.17 9.58 14.42 16.00 17.59 19.21 22.40"
+  expect report_on(row, 0.02, 1.0, 4.0, most: 3) == """
+    No pitch chosen: 3 pitches can't be told apart at this uncertainty.
+
+    Pitch (mm)   Gauge  Missing  Strays  RMS residual  Chi-square
+        3.2063   6.238        2       3        0.0057         0.4
+        1.6012  12.491        6       0        0.0147         4.3
+        1.0688  18.713       14       3        0.0057         0.4
+
+    Residuals at 3.2063, 1.6012, 1.0688 mm, from left to right:
+    Position   Hole  Residual  Hole  Residual   Hole  Residual
+      1.6100  stray   -1.5606     1   +0.0209  stray   -0.4918
+      3.1700      1   -0.0006     2   -0.0203      1   -0.0006
+      9.5800      3   -0.0032     6   -0.0150      7   -0.0032
+     14.4200  stray   -1.5758     9   +0.0215  stray   -0.5070
+     16.0000      5   +0.0042    10   +0.0003     13   +0.0042
+     17.5900  stray   +1.5942    11   -0.0109  stray   +0.5255
+     19.2100      6   +0.0079    12   +0.0079     16   +0.0079
+     22.4000      7   -0.0084    14   -0.0044     19   -0.0084
+
+    """
+}
+
+test "a dip that lies across the border of two zones is listed once" {
+  (row, uncertainty, low, high, most, pitch) = each<(
+    Text,
+    Length,
+    Length,
+    Length,
+    Allowance,
+    Text,
+  )>(
+    ("4.5 9.0 10.5 15.0 18.0 21.0", 0.02, 1.0, 2.5, 2, "1.0000"),
+    ("1.0 3.6 7.3 9.1 11.0 14.7 16.2 18.0 20.3 21.7 23.7", 0.15, 1.2, 2.2, 0, "1.7786"),
+    ("1.4 3.3 4.7 6.3 7.7 9.2 10.7 13.7 15.3 17.0 19.0", 0.15, 1.0, 2.0, 0, "1.0448"),
+  )
+  expect report_on(row, uncertainty, low, high, most).count("\n    {pitch}  ") == 1
+}
