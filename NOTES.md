@@ -26,6 +26,8 @@ None.
     or is within the two given, ends included.
 14. A chosen pitch gets the warning that a wider one fits as well just when it has three or more
     measured holes, all a multiple of some number over 1 apart.
+15. A tie lists the best pitch and at least one other, and no pitch twice. A rival goes unlisted
+    only where a row stands for it.
 
 ## Other rules
 The owner has decided these:

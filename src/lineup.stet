@@ -1,10 +1,45 @@
 // Picks the rows that a tie lists. Whether there's a tie has been decided by then.
+//
+// Each zone gives its own rival, so a dip that lies across a border gives one on each side.
 import ./estimate { Fit }
+import ./reading { Row }
+import ./search { Length }
+import ./verdict { Span }
 
-// Returns the best reading and its rivals, widest pitch first.
-pub fn listed(best: Fit, rivals: [Fit]) -> List<Fit> {
-  claim result.size == rivals.size + 1
+// Returns the best reading and one row for each other pitch, widest first.
+pub fn listed(row: Row, best: Fit, rivals: [Fit]) -> List<Fit> {
+  claim if not rivals.is_empty() { result.size >= 2 }
   claim every fit in result { fit.pitch <= result[0].pitch }
 
-  (rivals + [best]).sorted_by(fit => -fit.pitch)
+  // Every rival is distinct from the best, so they're only compared with each other.
+  contest = row.contest(best.candidate(), best.strays.map(stray => stray.index))
+  ranked = rivals.sorted_by(fit => (fit.strays.size, fit.chi_square))
+  (without_repeats(row, contest.edge.span, ranked) + [best]).sorted_by(fit => -fit.pitch)
+}
+
+// Leaves out each fit that an earlier one, which is kept, stands for.
+fn without_repeats(row: Row, span: Span, ranked: [Fit]) -> List<Fit> {
+  // A tie may have 100,000 rivals, so each is compared only with those that have about its count of
+  // holes along the edge.
+  var kept = List<Fit>(), by_count = Map<Int, List<Int>>()
+  for fit in ranked {
+    count = (span / fit.pitch).floor().to_int() else panic("the edge is searchable")
+    is_repeat = [count - 1, count, count + 1].any(near => {
+      by_count.get(near) is some(indexes)
+        and indexes.any(index => stands_for(row, span, kept[index], fit.pitch))
+    })
+
+    if is_repeat { continue }
+    by_count.get_or_insert(count, []).push(kept.size)
+    kept.push(fit)
+  }
+
+  kept
+}
+
+// Whether `pitch` is under half a hole from the fit's along `span`, and under six of the fit's
+// standard errors.
+fn stands_for(row: Row, span: Span, fit: Fit, pitch: Length) -> Bool {
+  reach = row.edge_for(fit.strays.size).reach(fit.candidate(), search.place_spread(fit.holes))
+  (span / pitch - span / fit.pitch).abs() < 0.5 and (pitch - fit.pitch).abs() < reach
 }

@@ -3,6 +3,7 @@ import cli
 import io
 import ./catalog
 import ./lineup
+import ./reading { Row }
 import ./report { Report }
 import ./ruler { Position }
 import ./search { Length, PitchRange }
@@ -65,21 +66,24 @@ fn main() -> u8 {
       }
   }
 
-  // The report is given the estimate's own verdict, with all of its pitches.
+  // The report is given the estimate's own verdict. A tie's rows are picked from all of its rivals.
   claim before Report.chosen(_, shown) {
     any estimate_with_strays(_, _, _, _) returned found {
       found is :chosen(fit) and identical(fit, shown)
     }
   }
 
-  claim before lineup.listed(first, others) {
-    any estimate_with_strays(_, _, _, _) returned found {
-      found is :tied(best, rivals) and identical(best, first) and identical(rivals, others)
+  claim before lineup.listed(row, first, others) {
+    any estimate_with_strays(given, uncertainty, within, _) returned found {
+      found is :tied(best, rivals)
+        and identical(best, first)
+        and identical(rivals, others)
+        and identical(row, Row.of(given, uncertainty, within))
     }
   }
 
   claim before Report.tied(_, shown) {
-    any lineup.listed(_, _) returned fits { identical(fits, shown) }
+    any lineup.listed(_, _, _) returned fits { identical(fits, shown) }
   }
 
   claim before catalog.line(shown, uncertainty) {
@@ -135,7 +139,10 @@ fn main() -> u8 {
       print(catalog.line(fit, options.uncertainty), :chosen)
     }
     :chosen(fit) => print(page.chosen(fit), if fit.is_within_noise { :chosen } else { :poor_fit })
-    :tied(best, rivals) => print(page.tied(lineup.listed(best, rivals)), :tied)
+    :tied(best, rivals) => {
+      row = Row.of(positions, options.uncertainty, range)
+      print(page.tied(lineup.listed(row, best, rivals)), :tied)
+    }
     :unusable(problem) => refuse(:bad_input, problem.message)
   }
 }

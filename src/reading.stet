@@ -3,9 +3,10 @@
 // The search only says which positions to set aside. The figures then come from the plain estimate
 // of the rest, just as if the strays had been deleted.
 import ./arcs
+import ./contest { Contest }
 import ./estimate { Estimate, Fit, Stray, describe, estimate }
 import ./ruler { Position }
-import ./search { Length, PitchRange }
+import ./search { Candidate, Length, PitchRange }
 import ./survey { Survey }
 import ./verdict { Edge }
 
@@ -72,6 +73,12 @@ pub fn Row.edge_for(self, strays: Int) -> Edge {
 
 pub fn Row.kept_offsets(self, aside: [Int]) -> List<F64> {
   ruler.offsets(arcs.without(@positions, aside))
+}
+
+// What's far from a reading and what's distinct from it go by its kept positions.
+pub fn Row.contest(self, best: Candidate, aside: [Int]) -> Contest {
+  kept = @kept_offsets(aside)
+  Contest.of(kept, Edge.of(kept, @uncertainty), @range, best)
 }
 
 // Returns the survey's reading with the lowest chi-square, if that's sound.

@@ -1,5 +1,6 @@
 import random
 import ./lineup
+import ./reading { Row }
 import ./strays { estimate_with_strays }
 
 // Reports on the positions, for pitches from `low` to `high`.
@@ -15,7 +16,8 @@ fn report_on(
   report = Report(positions, uncertainty, range, most)
   match estimate_with_strays(positions, uncertainty, range, most) {
     :chosen(fit) => report.chosen(fit)
-    :tied(best, rivals) => report.tied(lineup.listed(best, rivals))
+    :tied(best, rivals) =>
+      report.tied(lineup.listed(Row.of(positions, uncertainty, range), best, rivals))
     :unusable(problem) => panic("the edge was refused: {problem.message}")
   }
 }

@@ -67,8 +67,7 @@ pub fn Challenge.rivals(self, surveys: [Survey]) -> List<Rival> {
       every done in zones[..at] { @is_clear(done) }
     }
 
-    // Two zones may both be at their best on the border that they share.
-    if @rival_in(zone, surveys) is some(rival) and rivals.last() != rival { rivals.push(rival) }
+    if @rival_in(zone, surveys) is some(rival) { rivals.push(rival) }
   }
 
   rivals

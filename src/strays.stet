@@ -1,12 +1,10 @@
 // The estimate when some of the positions may be false: the best reading, set against the others.
-import ./contest { Contest }
 import ./estimate { Estimate, Fit, estimate }
 import ./reading { Best, Row }
 import ./rivals { Challenge }
 import ./ruler { Position }
 import ./search { Length, PitchRange }
 import ./survey { Survey }
-import ./verdict { Edge }
 
 // How many of the positions may be false.
 pub type Allowance = Int where 0 <= it <= 3
@@ -108,8 +106,7 @@ fn judge(row: Row, best: Best, most: Allowance, surveys: [Survey]) -> Estimate {
 }
 
 fn challenge(row: Row, best: Best, most: Allowance) -> Challenge {
-  kept = row.kept_offsets(best.aside)
-  contest = Contest.of(kept, Edge.of(kept, row.uncertainty), row.range, best.fit.candidate())
+  contest = row.contest(best.fit.candidate(), best.aside)
   Challenge { row, contest, fewest: best.aside.size, most }
 }
 

@@ -48,8 +48,8 @@ fn Case.noise_limit(self, strays: Int) -> F64 {
   freedom * (1.0 - 2.0 / (9.0 * freedom) + 3.0902 * (2.0 / (9.0 * freedom)).sqrt()).powi(3)
 }
 
-// A row of the table. Its `spot` is the end of its zone if it's there, or else the zone's middle.
-data Line { strays: Int, chi_square: F64, spot: F64 = 0.0 }
+// The best reading, or a zone's rival.
+data Line { strays: Int, chi_square: F64 }
 
 fn Line.matches(self, fit: Fit) -> Bool {
   fit.strays.size == @strays and fit.chi_square.is_near(@chi_square, 1e-6)
@@ -75,7 +75,7 @@ fn Case.rival(self, best: Line, low: F64, high: F64, far_end: F64?) -> Line? {
       @lowest(strays, PitchRange { low: end, high: end }) == chi_square
     }) else (zone.low + zone.high) / 2.0
 
-    line = Line { strays, chi_square, spot }
+    line = Line { strays, chi_square }
     if strays == best.strays and line.chi_square <= best.chi_square + 9.0 { return line }
     if line.chi_square > @noise_limit(strays) { continue }
 
@@ -106,10 +106,7 @@ fn Case.table_around(self, best: Line, fit: Fit) -> List<Line> {
     }
   }
 
-  // Two zones may both be at their best on the border that they share.
-  var table = lines.filter_map(line => line)
-  table.dedup()
-  table
+  lines.filter_map(line => line)
 }
 
 fn Case.is_right(self, best: Line, fits: [Fit], fit: Fit) -> Bool {

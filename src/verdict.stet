@@ -232,11 +232,6 @@ pub fn decide(edge: Edge, best: Candidate, reach: F64, challengers: [Candidate])
     }
   }
 
-  var rivals = List<Candidate>()
-  for other in challengers {
-    // Two zones may both be at their best on the border that they share.
-    if edge.is_rival(best, reach, other) and rivals.last() != other { rivals.push(other) }
-  }
-
+  rivals = challengers.filter(other => edge.is_rival(best, reach, other))
   if rivals.is_empty() { :chosen(best) } else { :tied(best, rivals) }
 }

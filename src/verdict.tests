@@ -55,8 +55,3 @@ test "an end of the range that's exactly half a hole away is still tried" {
   range = PitchRange { low: min(best, end), high: max(best, end) }
   expect edge.rival_zones(at(best, 1.0), reach, range) == [PitchRange { low: end, high: end }]
 }
-
-test "a rival on the border of two zones is shown once" {
-  challengers = [at(1.6, 2.0), at(1.6, 2.0), at(0.5, 3.0)]
-  expect decide(edge, at(2.0, 1.0), reach, challengers) == :tied(at(2.0, 1.0), challengers[1..])
-}
