@@ -603,3 +603,42 @@ test "a dip that lies across the border of two zones is listed once" {
   )
   expect report_on(row, uncertainty, low, high, most).count("\n    {pitch}  ") == 1
 }
+
+test "a rival is shown at the pitch that best fits its own holes" {
+  expect report_on("0 1.6 3.2 4.8 22.9", most: 1) == """
+    No pitch chosen: 2 pitches can't be told apart at this uncertainty.
+
+    Pitch (mm)   Gauge  Missing  Strays  RMS residual  Chi-square
+        1.6385  12.207       10       0        0.0392         8.5
+        1.6000  12.500        0       1        0.0000         0.0
+
+    Residuals at 1.6385, 1.6000 mm, from left to right:
+    Position  Hole  Residual   Hole  Residual
+      0.0000     1   +0.0538      1    0.0000
+      1.6000     2   +0.0154      2    0.0000
+      3.2000     3   -0.0231      3    0.0000
+      4.8000     4   -0.0615      4    0.0000
+     22.9000    15   +0.0154  stray   +0.5000
+
+    """
+}
+
+test "a rival stays where it was found if its holes fit the best pitch best" {
+  expect report_on("0 1.6 3.2 4.8 22.4", 0.04, most: 1) == """
+    No pitch chosen: 3 pitches can't be told apart at this uncertainty.
+
+    Pitch (mm)   Gauge  Missing  Strays  RMS residual  Chi-square
+        1.6593  12.054        0       1        0.0663        11.0
+        1.6000  12.500       10       0        0.0000         0.0
+        1.5448  12.946        0       1        0.0617         9.5
+
+    Residuals at 1.6593, 1.6000, 1.5448 mm, from left to right:
+    Position   Hole  Residual  Hole  Residual   Hole  Residual
+      0.0000      1   +0.0889     1    0.0000      1   -0.0828
+      1.6000      2   +0.0296     2    0.0000      2   -0.0276
+      3.2000      3   -0.0296     3    0.0000      3   +0.0276
+      4.8000      4   -0.0889     4    0.0000      4   +0.0828
+     22.4000  stray   -0.7407    15    0.0000  stray   +0.6897
+
+    """
+}
