@@ -1,5 +1,6 @@
 // Checks a tie's rows against the rivals that were found, which the other models check. It's
-// written from README.md, and has to stay apart from the code: it compares every pair of rows.
+// written from README.md, and has to stay apart from the code: it has no circle or arc, and
+// compares every pair of rows.
 import random
 import ./estimate { Fit }
 import ./model { position }
@@ -76,11 +77,62 @@ fn Case.distance(self, best: Reading, row: Reading, pitch: F64) -> F64 {
   max(holes / 0.5, errors / 6.0)
 }
 
-// Expects the rows to be the ones that are owed, and returns how many rivals were left out.
-fn Case.check(self) -> Int {
+// Returns the best reading at the pitch that keeps `count` points, given those that are kept so far
+// and the `rest` that are still to be kept or set aside.
+fn best_reading(so_far: Reading, rest: [F64], count: Int) -> Reading? {
+  if so_far.points.size == count { return so_far }
+
+  point = try rest.first()
+  var places: List<F64> = [0.0]
+  if so_far.points.first() is some(first) {
+    // No residual is over half a pitch, so a point is within one pitch of its place.
+    turns = ((point - first) / so_far.pitch).floor()
+    places = [turns, turns + 1.0]
+  }
+
+  var readings = places.map(place => {
+    longer = Reading { ..so_far, points: so_far.points + [point], places: so_far.places + [place] }
+    best_reading(longer, rest[1..], count)
+  })
+
+  readings.push(best_reading(so_far, rest[1..], count))
+  readings.filter_map(reading => reading).min_by(reading => reading.squares())
+}
+
+// Fits a line to the reading's holes, and does so again for as long as that changes the holes.
+fn Case.refitted(self, reading: Reading) -> Reading {
+  if reading.spread() == 0.0 { return reading }
+
+  slope = dot(centered(reading.places), reading.points) / reading.spread()
+  same = Reading { ..reading, pitch: slope.clamp(@range.low, @range.high) }
+  there = best_reading(Reading { ..same, points: [], places: [] }, @points(), same.points.size)
+    else panic("there are enough points")
+  if there.squares() < same.squares() - 1e-12 { @refitted(there) } else { same }
+}
+
+// How many of a tie's rivals were moved, were kept from moving, and were left out.
+data Outcome { moved: Int = 0, stayed: Int = 0, left_out: Int = 0 }
+
+// Expects the rows to be the ones that are owed.
+fn Case.check(self) -> Outcome {
   positions = @micrometers.map(position)
-  :tied(first, others) = estimate_with_strays(positions, @uncertainty, @range, @most) else return 0
-  (best, rivals) = (@reading(first), others.map(fit => @reading(fit)))
+  :tied(first, others) = estimate_with_strays(positions, @uncertainty, @range, @most)
+    else return Outcome {}
+  best = @reading(first)
+  var outcome = Outcome {}, rivals = List<Reading>()
+  for found in others.map(fit => @reading(fit)) {
+    reached = @refitted(found)
+    if reached.matches(found) {
+      rivals.push(found)
+    } else if @distance(best, best, reached.pitch) >= 1.0 {
+      rivals.push(reached)
+      outcome.moved += 1
+    } else {
+      rivals.push(found)
+      outcome.stayed += 1
+    }
+  }
+
   rows = shown_fits(positions, @uncertainty, @range, @most).map(fit => @reading(fit))
 
   expect rows.size >= 2 and rows.has(best)
@@ -103,15 +155,18 @@ fn Case.check(self) -> Int {
     })
   }
 
-  1 + rivals.size - rows.size
+  Outcome { ..outcome, left_out: 1 + rivals.size - rows.size }
 }
 
-test "a tie lists each of its pitches once" (seed: u32) {
+test "a tie lists each of its pitches once, where it fits best" (seed: u32) {
   var rng = random.new(seed)
   for _ in 0..10 { _ = Case.random(edit rng).check() }
 }
 
-test "the model's ties often have a rival to leave out" {
+test "the model's ties have every kind of outcome" {
   var rng = random.new(6)
-  expect List.filled_by(300, _ => Case.random(edit rng).check()).count(it => it > 0) >= 10
+  outcomes = List.filled_by(300, _ => Case.random(edit rng).check())
+  expect outcomes.count(outcome => outcome.moved > 0) >= 10
+  expect outcomes.count(outcome => outcome.stayed > 0) >= 10
+  expect outcomes.count(outcome => outcome.left_out > 0) >= 10
 }
