@@ -59,13 +59,15 @@ The rest are the builder's choices:
 - A line, and so a comment, ends at LF, CR, CR LF, a vertical tab, a form feed, or Unicode's line or
   paragraph separator.
 - A comma doesn't separate positions, so that a decimal comma is refused and not misread.
-- A tie lists the best pitch, the best rival for each whole number of holes more or fewer along the
-  edge, and the best nearer rival on each side, widest first. A rival may be the pitch just where
+- A tie's rivals are first found as the best for each whole number of holes more or fewer along the
+  edge, and the best nearer one on each side. A rival that isn't moved may be the pitch just where
   its zone begins or ends.
 - With `--strays`, a zone's rival is sought at the fewest strays that let anything there fit. So a
-  nearer zone lists its outer end, which is far, only if that's its best reading. The far zone that
-  shares that end always has a row for it or for something better.
+  nearer zone gives its outer end, which is far, only if that's its best reading. The far zone that
+  shares that end always gives it or something better.
 - A rival may keep positions that are all on one hole. Only the best reading is refused for that.
+  Such a rival fits every pitch alike, so it isn't moved, and its row stands for any pitch that's
+  under half a hole from it.
 - The limit on the edge's length counts every position, even one that could be set aside.
 - A tie in which nothing fits gets the poor-fit warning, and still exits with 1.
 - A chosen pitch at an end of the range gets a warning, which doesn't change the exit code.

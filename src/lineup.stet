@@ -1,6 +1,9 @@
 // Picks the rows that a tie lists. Whether there's a tie has been decided by then.
 //
-// Each zone gives its own rival, so a dip that lies across a border gives one on each side.
+// Each zone gives its own rival. So one may be at a border, on the side of a dip whose bottom lies
+// beyond it, and that dip may give another rival there.
+import ./circle
+import ./contest { Contest }
 import ./estimate { Fit }
 import ./reading { Row }
 import ./search { Length }
@@ -11,10 +14,33 @@ pub fn listed(row: Row, best: Fit, rivals: [Fit]) -> List<Fit> {
   claim if not rivals.is_empty() { result.size >= 2 }
   claim every fit in result { fit.pitch <= result[0].pitch }
 
-  // Every rival is distinct from the best, so they're only compared with each other.
   contest = row.contest(best.candidate(), best.strays.map(stray => stray.index))
-  ranked = rivals.sorted_by(fit => (fit.strays.size, fit.chi_square))
+  moved = rivals.map(rival => placed(row, contest, rival))
+
+  // They're all still distinct from the best, so they're only compared with each other.
+  ranked = moved.sorted_by(fit => (fit.strays.size, fit.chi_square))
   (without_repeats(row, contest.edge.span, ranked) + [best]).sorted_by(fit => -fit.pitch)
+}
+
+// Moves the rival to where it fits best, unless that's just the best pitch again.
+fn placed(row: Row, contest: Contest, rival: Fit) -> Fit {
+  reached = refitted(row, rival)
+  if contest.edge.is_distinct(contest.best, contest.reach, reached.pitch) { reached } else { rival }
+}
+
+// Goes to the pitch in the range that best fits the reading's own holes. If they're numbered or set
+// aside differently there, it goes on from there. Each step has to gain more than rounding could,
+// so two numberings that fit alike can't take turns forever.
+fn refitted(row: Row, start: Fit) -> Fit {
+  var fit = start
+  while search.least_squares_pitch(fit.holes, fit.pitch) is some(pitch) {
+    next = row.fit_at(row.range.nearest(pitch), start.strays.size)
+    rounding = circle.rounding(fit.holes.size, search.span(row.offsets), fit.squares)
+    if next.squares >= fit.squares - rounding { break }
+    fit = next
+  }
+
+  fit
 }
 
 // Leaves out each fit that an earlier one, which is kept, stands for.
