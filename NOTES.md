@@ -62,6 +62,8 @@ The rest are the builder's choices:
 - A tie's rivals are first found as the best for each whole number of holes more or fewer along the
   edge, and the best nearer one on each side. A rival that isn't moved may be the pitch just where
   its zone begins or ends.
+- A rival that's short of half a hole from a row by less than a billionth of a hole counts as half a
+  hole away. That's room for the arithmetic's rounding.
 - With `--strays`, a zone's rival is sought at the fewest strays that let anything there fit. So a
   nearer zone gives its outer end, which is far, only if that's its best reading. The far zone that
   shares that end always gives it or something better.

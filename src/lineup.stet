@@ -9,6 +9,9 @@ import ./reading { Row }
 import ./search { Length }
 import ./verdict { Span }
 
+// Round positions can put two pitches exactly half a hole apart, so this has room for rounding.
+const half_a_hole = 0.499999999
+
 // Returns the best reading and one row for each other pitch, widest first.
 pub fn listed(row: Row, best: Fit, rivals: [Fit]) -> List<Fit> {
   claim if not rivals.is_empty() { result.size >= 2 }
@@ -67,5 +70,5 @@ fn without_repeats(row: Row, span: Span, ranked: [Fit]) -> List<Fit> {
 // standard errors.
 fn stands_for(row: Row, span: Span, fit: Fit, pitch: Length) -> Bool {
   reach = row.edge_for(fit.strays.size).reach(fit.candidate(), search.place_spread(fit.holes))
-  (span / pitch - span / fit.pitch).abs() < 0.5 and (pitch - fit.pitch).abs() < reach
+  (span / pitch - span / fit.pitch).abs() < half_a_hole and (pitch - fit.pitch).abs() < reach
 }

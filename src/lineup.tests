@@ -1,5 +1,7 @@
 import ./ruler
 import ./search { PitchRange }
+import ./shown { shown_fits }
+import ./strays { Allowance }
 
 // Half a hole along this edge is about 0.06 mm of pitch.
 fn row_at(uncertainty: Length) -> Row {
@@ -30,4 +32,21 @@ test "a pitch is a repeat until it's half a hole away, whatever the row's count 
 
 test "a rival that's left out stands for no other" {
   expect row_at(1.0).kept_pitches([1.6, 1.64, 1.68]) == [1.6, 1.68]
+}
+
+fn pitches(
+  text: Str,
+  uncertainty: Length,
+  low: Length,
+  high: Length,
+  most: Allowance,
+) -> List<F64> {
+  fits = shown_fits(ruler.parse_positions(text), uncertainty, PitchRange { low, high }, most)
+  fits.map(fit => fit.pitch.round_to(4))
+}
+
+test "a rival that's exactly half a hole from a row is listed" {
+  // The first two put 3 and 3.5 holes along the edge.
+  expect pitches("0 1.2 3.6 3.6 4.8 4.8", 0.2, 0.8, 2.0, 2) == [1.6, 1.3714, 1.2, 0.9197]
+  expect pitches("2 2 2 10 20.6", 0.1, 1.2, 2.4, 1).last_items(2) == [1.24, 1.2]
 }
