@@ -16,17 +16,39 @@ const half_a_hole = 0.499999999
 pub fn listed(row: Row, best: Fit, rivals: [Fit]) -> List<Fit> {
   claim if not rivals.is_empty() { result.size >= 2 }
   claim every fit in result { fit.pitch <= result[0].pitch }
+  claim is_permutation(result, rival_rows(row, contest_of(row, best), rivals) + [best])
 
-  contest = row.contest(best.candidate(), best.strays.map(stray => stray.index))
+  (rival_rows(row, contest_of(row, best), rivals) + [best]).sorted_by(fit => -fit.pitch)
+}
+
+fn contest_of(row: Row, best: Fit) -> Contest {
+  row.contest(best.candidate(), best.strays.map(stray => stray.index))
+}
+
+// Returns the rivals' rows, by fewest strays and then lowest chi-square.
+fn rival_rows(row: Row, contest: Contest, rivals: [Fit]) -> List<Fit> {
+  claim result.is_empty() == rivals.is_empty()
+  claim every fit in result {
+    any rival in rivals { identical(fit, placed(row, contest, rival)) }
+  }
+
+  claim has_no_repeat(row, contest.edge.span, result)
+  claim every rival in rivals {
+    has_row_for(row, contest.edge.span, result, placed(row, contest, rival))
+  }
+
+  // They're all still distinct from the best once they're placed, so it can't stand for any.
   moved = rivals.map(rival => placed(row, contest, rival))
-
-  // They're all still distinct from the best, so they're only compared with each other.
-  ranked = moved.sorted_by(fit => (fit.strays.size, fit.chi_square))
-  (without_repeats(row, contest.edge.span, ranked) + [best]).sorted_by(fit => -fit.pitch)
+  without_repeats(row, contest.edge.span, moved.sorted_by(fit => (fit.strays.size, fit.chi_square)))
 }
 
 // Moves the rival to where it fits best, unless that's just the best pitch again.
 fn placed(row: Row, contest: Contest, rival: Fit) -> Fit {
+  claim identical(result, rival)
+    or (row.range.has(result.pitch)
+      and contest.edge.is_distinct(contest.best, contest.reach, result.pitch)
+      and identical(result, row.fit_at(result.pitch, rival.strays.size)))
+
   reached = refitted(row, rival)
   if contest.edge.is_distinct(contest.best, contest.reach, reached.pitch) { reached } else { rival }
 }
@@ -35,6 +57,10 @@ fn placed(row: Row, contest: Contest, rival: Fit) -> Fit {
 // aside differently there, it goes on from there. Each step has to gain more than rounding could,
 // so two numberings that fit alike can't take turns forever.
 fn refitted(row: Row, start: Fit) -> Fit {
+  claim identical(result, start)
+    or (row.range.has(result.pitch)
+      and identical(result, row.fit_at(result.pitch, start.strays.size)))
+
   var fit = start
   while search.least_squares_pitch(fit.holes, fit.pitch) is some(pitch) {
     next = row.fit_at(row.range.nearest(pitch), start.strays.size)
@@ -46,19 +72,65 @@ fn refitted(row: Row, start: Fit) -> Fit {
   fit
 }
 
+// Whether no fit is the same pitch as an earlier one.
+spec fn has_no_repeat(row: Row, span: Span, fits: [Fit]) -> Bool {
+  every later in 0..fits.size {
+    every earlier in 0..later { not stands_for(row, span, fits[earlier], fits[later].pitch) }
+  }
+}
+
+spec fn has_row_for(row: Row, span: Span, fits: [Fit], rival: Fit) -> Bool {
+  any fit in fits {
+    identical(fit, rival) or stands_for(row, span, fit, rival.pitch)
+  }
+}
+
 // Leaves out each fit that an earlier one, which is kept, stands for.
 fn without_repeats(row: Row, span: Span, ranked: [Fit]) -> List<Fit> {
+  claim every fit in result {
+    any given in ranked { identical(fit, given) }
+  }
+
+  claim has_no_repeat(row, span, result)
+  claim every fit in ranked { has_row_for(row, span, result, fit) }
+
   // A tie may have 100,000 rivals, so each is compared only with those that have about its count of
   // holes along the edge.
   var kept = List<Fit>(), by_count = Map<Int, List<Int>>()
-  for fit in ranked {
-    count = (span / fit.pitch).floor().to_int() else panic("the edge is searchable")
+  for at, fit in ranked {
+    invariant every other in kept {
+      any given in ranked { identical(other, given) }
+    }
+
+    invariant has_no_repeat(row, span, kept)
+    invariant every done in ranked[..at] { has_row_for(row, span, kept, done) }
+    invariant every index, other in kept {
+      whole_holes(span, other.pitch) returns _
+        and by_count.get(whole_holes(span, other.pitch)) is some(indexes)
+        and indexes.has(index)
+    }
+
+    count = whole_holes(span, fit.pitch)
     is_repeat = [count - 1, count, count + 1].any(near => {
       by_count.get(near) is some(indexes)
         and indexes.any(index => stands_for(row, span, kept[index], fit.pitch))
     })
 
     if is_repeat { continue }
+    prove every other in kept {
+      if is_near(span, other.pitch, fit.pitch) {
+        count - 1 <= whole_holes(span, other.pitch) <= count + 1
+      }
+    } by {
+      near_pitches_have_near_counts(span, other.pitch, fit.pitch)
+    }
+
+    prove every other in kept {
+      if count - 1 <= whole_holes(span, other.pitch) <= count + 1 {
+        not stands_for(row, span, other, fit.pitch)
+      }
+    }
+
     by_count.get_or_insert(count, []).push(kept.size)
     kept.push(fit)
   }
@@ -66,9 +138,27 @@ fn without_repeats(row: Row, span: Span, ranked: [Fit]) -> List<Fit> {
   kept
 }
 
+fn is_near(span: Span, first: Length, second: Length) -> Bool {
+  (span / second - span / first).abs() < half_a_hole
+}
+
+fn whole_holes(span: Span, pitch: Length) -> Int {
+  (span / pitch).floor().to_int() else panic("the edge is searchable")
+}
+
+proof fn near_pitches_have_near_counts(span: Span, first: Length, second: Length) {
+  claim if whole_holes(span, first) returns a {
+    if whole_holes(span, second) returns b {
+      if is_near(span, first, second) { b - 1 <= a <= b + 1 }
+    }
+  }
+}
+
 // Whether `pitch` is under half a hole from the fit's along `span`, and under six of the fit's
 // standard errors.
 fn stands_for(row: Row, span: Span, fit: Fit, pitch: Length) -> Bool {
+  claim if result { is_near(span, fit.pitch, pitch) }
+
   reach = row.edge_for(fit.strays.size).reach(fit.candidate(), search.place_spread(fit.holes))
-  (span / pitch - span / fit.pitch).abs() < half_a_hole and (pitch - fit.pitch).abs() < reach
+  is_near(span, fit.pitch, pitch) and (pitch - fit.pitch).abs() < reach
 }

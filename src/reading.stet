@@ -125,3 +125,20 @@ pub fn Row.marked(self, fit: Fit, aside: [Int]) -> Fit {
 
   Fit { ..fit, strays }
 }
+
+// So the ruler's zero can't change which rows a tie lists, or where.
+pub proof fn row_ignores_the_zero(
+  positions: [Position],
+  shifted: [Position],
+  shift: i128,
+  uncertainty: Length,
+  range: PitchRange,
+) {
+  require ruler.is_shifted(positions, shifted, shift)
+
+  claim if Row.of(positions, uncertainty, range) returns before {
+    if Row.of(shifted, uncertainty, range) returns after { identical(before, after) }
+  }
+
+  ruler.from_lowest_ignores_the_zero(positions, shifted, shift)
+}
