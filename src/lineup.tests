@@ -50,3 +50,9 @@ test "a rival that's exactly half a hole from a row is listed" {
   expect pitches("0 1.2 3.6 3.6 4.8 4.8", 0.2, 0.8, 2.0, 2) == [1.6, 1.3714, 1.2, 0.9197]
   expect pitches("2 2 2 10 20.6", 0.1, 1.2, 2.4, 1).last_items(2) == [1.24, 1.2]
 }
+
+test "a rival that keeps only one hole isn't moved" {
+  row = Row.of(ruler.parse_positions("5 5.01 5.02 5.03 5.7"), 0.03, row_at(0.03).range)
+  start = row.fit_at(2.0, 1)
+  expect refitted(row, start) == start
+}

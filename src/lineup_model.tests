@@ -170,3 +170,15 @@ test "the model's ties have every kind of outcome" {
   expect outcomes.count(outcome => outcome.stayed > 0) >= 10
   expect outcomes.count(outcome => outcome.left_out > 0) >= 10
 }
+
+// A drawn rival seldom needs more than one move to change a row.
+test "a rival moves again if its holes are numbered or set aside differently" {
+  (micrometers, uncertainty, low, high) = each<(List<Int>, Length, Length, Length)>(
+    ([200, 1600, 4800, 6400, 8000], 0.1, 0.8, 2.0),
+    ([0, 1200, 2400, 3600, 8400], 0.15, 1.2, 2.4),
+    ([1500, 3000, 4500, 6000, 12_000], 0.2, 1.2, 2.0),
+  )
+  case = Case { micrometers, uncertainty, range: PitchRange { low, high }, most: 1 }
+  outcome = case.check()
+  expect outcome.moved + outcome.stayed > 0
+}

@@ -4,6 +4,7 @@ import random
 import ./estimate { Estimate, Fit, estimate }
 import ./ruler { Position }
 import ./search { Length, PitchRange }
+import ./shown { shown_fits }
 import ./strays { Allowance, estimate_with_strays }
 import ./verdict { Edge }
 
@@ -104,4 +105,6 @@ test "neither the ruler's zero nor the order changes the strays" (seed: u32, shi
     sample.positions.map(at => Position(at + i128(shift) * 99_999_999_999_999_999_999))
   rng.shuffle(edit positions)
   expect Sample { ..sample, positions }.estimate() == sample.estimate()
+  expect shown_fits(positions, sample.uncertainty, sample.range, sample.most)
+    == shown_fits(sample.positions, sample.uncertainty, sample.range, sample.most)
 }

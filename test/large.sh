@@ -25,6 +25,9 @@ code=0
 # half a pitch, so small ones score best, and 0.0073 is the widest whose chi-square prints as 0.0.
 grep -qF 'Residuals at 1.5994, 0.7997, 0.5331, 0.0073 mm' out
 grep -q '^ *0\.3998  *50\.020 ' out
+# The heading counts the rows, and no two of them have the same gauge.
+awk 'NF == 5 && $1 ~ /^[0-9]/ { print $2 }' out | uniq > gauges
+grep -q "^No pitch chosen: $(grep -c . gauges) pitches" out
 
 code=0
 "$PROGRAM" edge -u 0.03 --min-pitch 0.0004 --max-pitch 2 2> err || code=$?
