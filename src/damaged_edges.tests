@@ -68,19 +68,27 @@ fn Sample.is_within_noise(self) -> Bool {
 // Returns how many more holes `pitch` puts along the edge than the fit does.
 fn Sample.holes_lost(self, fit: Fit, pitch: F64) -> F64 { @span() / pitch - @span() / fit.pitch }
 
-test "no damage hides the true pitch, at any uncertainty" (seed: u32, damage: Damage) {
+// A tie's row may be further off, since a rival moves to the bottom of its dip.
+fn check_true_pitch_is_found(seed: u32, damage: Damage) {
   var rng = random.new(seed)
   sample = Sample.random(edit rng, damage)
   if not sample.is_within_noise() { return }
 
-  fits = sample.shown(1.0 - 0.45 * rng.float(), 1.0 + 2.5 * rng.float().powi(3))
-  if fits is [chosen] {
-    expect sample.holes_lost(chosen, sample.pitch).abs() < 0.5 and chosen.is_within_noise
-  } else {
-    expect fits.any(fit => {
+  match sample.estimate(1.0 - 0.45 * rng.float(), 1.0 + 2.5 * rng.float().powi(3)) {
+    :chosen(fit) => expect sample.holes_lost(fit, sample.pitch).abs() < 0.5 and fit.is_within_noise
+    :tied(best, rivals) => expect (rivals + [best]).any(fit => {
       sample.holes_lost(fit, sample.pitch).abs() <= 1.000001 and fit.is_within_noise
     })
+    :unusable(problem) => panic("the edge was refused: {problem.message}")
   }
+}
+
+test "no damage hides the true pitch, at any uncertainty" (seed: u32, damage: Damage) {
+  check_true_pitch_is_found(seed, damage)
+}
+
+test "the true pitch has a rival near it, even where that rival's row is over a hole away" {
+  check_true_pitch_is_found(1_751_864_443, :every_third)
 }
 
 // This leaves out no edge for its errors. The test for a tie allows about one miss in 1,000.
