@@ -127,7 +127,7 @@ fn Case.near_rival(self, uncertainty: F64, best: Fit, side: F64) -> F64? {
   if is_at_outer_end and @tying_uncertainty(squares) <= uncertainty { squares } else { none }
 }
 
-fn Case.shown(self, uncertainty: F64) -> List<Fit> {
+fn Case.found(self, uncertainty: F64) -> List<Fit> {
   match estimate(@micrometers.map(position), uncertainty, @range) {
     :chosen(fit) => [fit]
     :tied(best, rivals) => (rivals + [best]).sorted_by(fit => -fit.pitch)
@@ -157,18 +157,18 @@ fn Case.is_right(self, uncertainty: F64, fits: [Fit], best: Fit) -> Bool {
   @least_squares(@range).is_near(best.chi_square * variance, 1e-10)
 }
 
-test "the pitches that are shown are the model's" (seed: u32) {
+test "the pitches that are found are the model's" (seed: u32) {
   var rng = random.new(seed)
   case = Case.random(edit rng)
   uncertainty = 0.4 * rng.float() + 0.001
-  fits = case.shown(uncertainty)
+  fits = case.found(uncertainty)
 
   // If two pitches have the very same score, either may be taken as the best.
   expect fits.any(best => case.is_right(uncertainty, fits, best))
 }
 
 // A random edge seldom has a rival within half a hole, so these have a hole midway between two.
-test "the pitches that are shown for an edge with a stray hole are the model's" {
+test "the pitches that are found for an edge with a stray hole are the model's" {
   var rng = random.new(4), near_ties = 0
   for _ in 0..300 {
     places = [0, 8] + rng.sample([1, 2, 3, 4, 5, 6, 7], 3)
@@ -176,7 +176,7 @@ test "the pitches that are shown for an edge with a stray hole are the model's" 
     micrometers = (places.map(place => 1600 * place) + [stray]).sorted()
     case = Case { micrometers, range: PitchRange { low: 1.45, high: 1.75 } }
     uncertainty = 0.02 + 0.06 * rng.float()
-    fits = case.shown(uncertainty)
+    fits = case.found(uncertainty)
     best = fits.first_where(fit => case.is_right(uncertainty, fits, fit)) else panic("it's wrong")
     if [1.0, -1.0].any(side => case.near_rival(uncertainty, best, side) is not none) {
       near_ties += 1
@@ -190,12 +190,12 @@ test "the pitches that are shown for an edge with a stray hole are the model's" 
 test "a tie begins at just the uncertainty where the model's does" (seed: u32) {
   var rng = random.new(seed)
   case = Case.random(edit rng)
-  best = case.shown(0.000001)[0]
+  best = case.found(0.000001)[0]
   rivals = case.scores_by_count(best.pitch).filter(((extra, _)) => extra != 0)
   margin = rivals.map(((_, squares)) => case.tying_uncertainty(squares)).min() else return
   if margin < 0.001 { return }  // These tie at any uncertainty, as a pitch and its half do.
 
   near_rivals = [1.0, -1.0].filter_map(side => case.near_rival(margin * 0.99999, best, side))
-  expect case.shown(margin * 0.99999).size == 1 + near_rivals.size
-  expect case.shown(margin * 1.00001).size >= 2
+  expect case.found(margin * 0.99999).size == 1 + near_rivals.size
+  expect case.found(margin * 1.00001).size >= 2
 }

@@ -85,7 +85,7 @@ fn Case.rival(self, best: Line, low: F64, high: F64, far_end: F64?) -> Line? {
   none
 }
 
-// Returns the table that's owed if `fit` is the best reading, widest pitch first.
+// Returns the best and each zone's rival if `fit` is the best reading, widest pitch first.
 fn Case.table_around(self, best: Line, fit: Fit) -> List<Line> {
   var kept = @points()
   for stray in reverse fit.strays { _ = kept.remove(stray.index) }
@@ -136,7 +136,7 @@ fn Case.check(self) -> List<Fit> {
   fits
 }
 
-test "the readings that are shown are the model's" (seed: u32) {
+test "the readings that are found are the model's" (seed: u32) {
   var rng = random.new(seed)
   _ = Case.random(edit rng).check()
 }
