@@ -143,7 +143,7 @@ fn is_near(span: Span, first: Length, second: Length) -> Bool {
 }
 
 fn whole_holes(span: Span, pitch: Length) -> Int {
-  (span / pitch).floor().to_int() else panic("the edge is searchable")
+  (span / pitch).floor().to_int(0, search.max_turns) else panic("the edge is searchable")
 }
 
 proof fn near_pitches_have_near_counts(span: Span, first: Length, second: Length) {
@@ -151,6 +151,21 @@ proof fn near_pitches_have_near_counts(span: Span, first: Length, second: Length
     if whole_holes(span, second) returns b {
       if is_near(span, first, second) { b - 1 <= a <= b + 1 }
     }
+  }
+
+  near_numbers_have_near_floors(span / first, span / second)
+}
+
+proof fn near_numbers_have_near_floors(first: F64, second: F64) {
+  claim if first.floor().to_int(0, search.max_turns) is some(a) {
+    if second.floor().to_int(0, search.max_turns) is some(b) {
+      if (second - first).abs() < half_a_hole { b - 1 <= a <= b + 1 }
+    }
+  }
+
+  if -1.0 <= first.floor() <= 1e6 and -1.0 <= second.floor() <= 1e6 {
+    prove -2.0 <= first <= 2e6 and -2.0 <= second <= 2e6
+    prove if (second - first).abs() < half_a_hole { (second.floor() - first.floor()).abs() <= 1.6 }
   }
 }
 
