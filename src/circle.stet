@@ -198,5 +198,6 @@ proof fn multiples_chain(a: Int, b: Int, c: Int) {
 
   claim is_multiple(a, c)
 
+  // The two quotients multiply.
   if b > 0 { prove a == (a / b * (b / c)) * c }
 }

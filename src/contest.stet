@@ -75,7 +75,6 @@ pub fn Contest.judge(self, survey: Survey) -> Verdict {
   challengers = @challengers(survey)
   match verdict.decide(@edge, @best, @reach, challengers) {
     :tied(_, rivals) => {
-      prove @is_rival(rivals[0])
       proof dropping_losers_keeps_every_rival(self, survey.offsets, challengers, rivals)
       :tied(@best, rivals)
     }

@@ -139,6 +139,4 @@ pub proof fn row_ignores_the_zero(
   claim if Row.of(positions, uncertainty, range) returns before {
     if Row.of(shifted, uncertainty, range) returns after { identical(before, after) }
   }
-
-  ruler.from_lowest_ignores_the_zero(positions, shifted, shift)
 }
