@@ -22,6 +22,31 @@ test "positions come from a file or from standard input" with scenarios {
   })
 }
 
+test "a file may have comments, blank lines, tabs, signs and CR LF" with scenarios {
+  text = "# top edge, from the middle\r\n1.43\t-2.87\r\n\r\n"
+    + "-.02 +4.27 # 5.1 is a nick\r\n-1.41\r\n7.16"
+  stdout = """
+    Pitch         1.4303 ± 0.0052 mm
+    Gauge         13.983 ± 0.051 holes in 2 cm
+    Holes         6 measured, 2 missing
+    RMS residual  0.0149 mm
+    Chi-square    1.5
+
+    Position  Hole  Residual
+     -2.8700     1   -0.0058
+     -1.4100     2   +0.0239
+     -0.0200     3   -0.0164
+      1.4300     4   +0.0033
+      4.2700     6   -0.0173
+      7.1600     8   +0.0122
+
+    """
+
+  scenarios.run(main, autostart: false, files: [("top.txt", text)], () => {
+    expect run_command("top.txt {usual}") == CommandResult { exit_code: 0, stdout }
+  })
+}
+
 test "a tie exits with 1, and shows both pitches" with scenarios {
   with_tool(() => {
     result = run_command("edge -u 0.03 --min-pitch 0.7 --max-pitch 2.2")
@@ -126,6 +151,14 @@ test "with --catalog, a chosen pitch's warnings go to standard error" with scena
   })
 }
 
+test "with --catalog, a quarter that rests on a lone hole is still given" with scenarios {
+  with_tool(() => {
+    result = run_command("{usual} --catalog", input: "0 1.6 3.2 4.8 22.9\n")
+    expect result.exit_code == 0 and result.stdout == "perf 12¼\n"
+    expect result.stderr.contains("hole 15, which stands alone")
+  })
+}
+
 test "with --catalog, a doubled gauge is warned of on standard error, whatever is set aside"
     with scenarios {
   stderr = "Warning: the measured holes are all a multiple of 2 holes apart.\n"
@@ -155,6 +188,18 @@ test "positions that can't be used exit with 2" with scenarios {
       `line 2: "1,6" isn't a position, which is a plain decimal such as 12.35, up to 10^12 and `
         + "with at most 20 places"
     )
+  })
+}
+
+test "a decimal comma, a single hole and too long an edge each exit with 2" with scenarios {
+  (uncertainty, input, reason) = each(
+    (0.03, "0 1.6\n3,2 4.8\n", "3,2"),
+    (0.02, "4 4.01 4.3\n", "too close together"),
+    (0.03, "0 1.6 120001\n", "too much to search"),
+  )
+  with_tool(() => {
+    result = run_command("-u {uncertainty} --min-pitch 1.2 --max-pitch 2.2", input: input)
+    expect result.exit_code == 2 and result.stdout == "" and result.stderr.contains(reason)
   })
 }
 

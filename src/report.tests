@@ -642,3 +642,67 @@ test "a rival stays where it was found if its holes fit the best pitch best" {
 
     """
 }
+
+test "a pitch that's held at an end of the range has the figures that it gets there" {
+  expect report_on("0.01 1.19 2.39 3.58 5.96") == """
+    Pitch         1.2000 ± 0.0078 mm
+    Gauge         16.667 ± 0.109 holes in 2 cm
+    Holes         5 measured, 1 missing
+    RMS residual  0.0162 mm
+    Chi-square    1.5
+
+    Warning: this pitch is at an end of the range. A better one may lie outside.
+
+    Position  Hole  Residual
+      0.0100     1   +0.0240
+      1.1900     2   +0.0040
+      2.3900     3   +0.0040
+      3.5800     4   -0.0060
+      5.9600     6   -0.0260
+
+    """
+}
+
+test "the side of the best pitch's own dip ties from half a hole on" {
+  expect report_on("0 1.6 3.2 4.8", 0.17) == """
+    No pitch chosen: 2 pitches can't be told apart at this uncertainty.
+
+    Pitch (mm)   Gauge  Missing  RMS residual  Chi-square
+        1.6000  12.500        0        0.0000         0.0
+        1.3714  14.583        0        0.2556         9.0
+
+    Residuals at 1.6000, 1.3714 mm, from left to right:
+    Position  Hole  Residual  Hole  Residual
+      0.0000     1    0.0000     1   -0.3429
+      1.6000     2    0.0000     2   -0.1143
+      3.2000     3    0.0000     3   +0.1143
+      4.8000     4    0.0000     4   +0.3429
+
+    """
+}
+
+test "a tie in which no reading is sound has no column of strays" {
+  expect report_on("0.03 1.56 3.21 4.85 6.38 7.94 9.62 11.25", 0.003, low: 0.7, most: 2) == """
+    No pitch chosen: 2 pitches can't be told apart at this uncertainty.
+
+    Pitch (mm)    Gauge  Missing  RMS residual  Chi-square
+       1.60190  12.4851        0       0.03816      1294.2
+       0.80095  24.9703        7       0.03816      1294.2
+
+    Warning: poor fit. The residuals are larger than the uncertainty explains.
+    Look for a stray position, or try a wider range of pitches.
+    Setting aside up to 2 wouldn't make it fit.
+
+    Residuals at 1.60190, 0.80095 mm, from left to right:
+    Position  Hole  Residual  Hole  Residual
+     0.03000     1  +0.03167     1  +0.03167
+     1.56000     2  -0.04024     3  -0.04024
+     3.21000     3  +0.00786     5  +0.00786
+     4.85000     4  +0.04595     7  +0.04595
+     6.38000     5  -0.02595     9  -0.02595
+     7.94000     6  -0.06786    11  -0.06786
+     9.62000     7  +0.01024    13  +0.01024
+    11.25000     8  +0.03833    15  +0.03833
+
+    """
+}

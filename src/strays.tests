@@ -63,3 +63,10 @@ test "one hole and too long an edge are refused, as they are without strays" {
   far_end = each("120001", "1000000000000")
   expect estimate_text("-{far_end} 0 1.6 3.2 {far_end}", 1) == :unusable(:too_long)
 }
+
+test "the best reading is the lowest of its kept positions' tie, whichever that tie names" {
+  edge = "8.872 3.558 1.782 14.083 5.298 7.055 5.288"
+  fits = shown_fits(ruler.parse_positions(edge), 0.05, PitchRange { ..usual, low: 0.7 }, 1)
+  expect fits.map(fit => (fit.pitch.round_to(4), fit.strays.size))
+    == [(1.7589, 0), (0.9121, 1), (0.8795, 0)]
+}
