@@ -16,7 +16,7 @@ fn least_squares(offsets: [F64], pitch: F64, count: Int, from: Int = 0) -> F64 {
   least
 }
 
-test "the positions that are off the row are set aside, wherever they are" {
+test "the positions that are off the ideal holes are set aside, wherever they are" {
   expect worst([0.0, 2.0, 2.9, 4.0, 6.0], 2.0, 1) == [2]
   expect worst([0.0, 0.7, 2.7, 4.7, 6.7, 7.3], 2.0, 2) == [0, 5]
   expect worst([0.0, 2.0, 2.9, 4.0, 6.0], 2.0, 0) == []

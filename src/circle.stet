@@ -8,7 +8,7 @@ pub data Hole {
   residual: F64,  // measured minus ideal, in millimeters
 }
 
-// Sets the holes against the row of ideal holes, `pitch` apart, that fits them best.
+// Sets the holes against the ideal holes, `pitch` apart, that fit them best.
 // The offsets have to be in rising order.
 pub fn wrap(offsets: [F64], pitch: F64) -> List<Hole> {
   require not offsets.is_empty()

@@ -1,8 +1,8 @@
 type Hundredths = Int where 0 <= it <= 4000
-type Row = List<Hundredths> where 1 <= it.size <= 12
+type Points = List<Hundredths> where 1 <= it.size <= 12
 type PitchHundredths = Int where 20 <= it <= 400
 
-fn row_offsets(row: Row) -> List<F64> { row.sorted().map(at => F64(at) / 100.0) }
+fn offsets_of(points: Points) -> List<F64> { points.sorted().map(at => F64(at) / 100.0) }
 
 test "missing holes leave no residual" {
   holes = wrap([0.0, 1.5, 6.0, 7.5, 15.0], 1.5)
@@ -51,11 +51,11 @@ test "the stride is the largest number that divides every gap between three or m
   expect largest_stride(wrap(offsets, 1.0)) == stride
 }
 
-test "residuals are distances to the nearest hole of one evenly spaced row" (
-  row: Row,
+test "residuals are distances to the nearest hole of one evenly spaced edge" (
+  points: Points,
   hundredths: PitchHundredths,
 ) {
-  offsets = row_offsets(row)
+  offsets = offsets_of(points)
   pitch = F64(hundredths) / 100.0
   holes = wrap(offsets, pitch)
   first_ideal = offsets[0] - holes[0].residual
@@ -66,8 +66,11 @@ test "residuals are distances to the nearest hole of one evenly spaced row" (
   }
 }
 
-test "sliding the row never fits the holes better" (row: Row, hundredths: PitchHundredths) {
-  offsets = row_offsets(row)
+test "sliding the ideal holes never fits the measured ones better" (
+  points: Points,
+  hundredths: PitchHundredths,
+) {
+  offsets = offsets_of(points)
   pitch = F64(hundredths) / 100.0
   found = sum_of_squares(wrap(offsets, pitch))
   for step in 0..200 {

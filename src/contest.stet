@@ -23,12 +23,12 @@ pub spec fn Contest.has_no_rival(self, offsets: [F64]) -> Bool {
   }
 }
 
-// Whether every distinct pitch in the range is ruled out, or has one of `rivals` to stand for it.
+// Whether every distinct pitch in the range is ruled out, or is covered by one of `rivals`.
 pub spec fn Contest.has_every_rival(self, offsets: [F64], rivals: [Candidate]) -> Bool {
   every pitch: Length {
     if @is_contender(pitch) {
       has_floor(offsets, pitch, @edge.ceiling(@best, pitch), 0)
-        or any other in rivals { @stands_for(offsets, other, pitch) }
+        or any other in rivals { @covers(offsets, other, pitch) }
     }
   }
 }
@@ -49,7 +49,7 @@ spec fn Contest.is_contender(self, pitch: Length) -> Bool {
 
 // Whether `other` is in the same zone as `pitch`, is judged no more strictly, and is no worse
 // unless `pitch` is ruled out.
-spec fn Contest.stands_for(self, offsets: [F64], other: Candidate, pitch: Length) -> Bool {
+spec fn Contest.covers(self, offsets: [F64], other: Candidate, pitch: Length) -> Bool {
   (any zone in @edge.rival_zones(@best, @reach, @range) {
     zone.has(pitch) and zone.has(other.pitch)
   })
@@ -72,16 +72,16 @@ pub fn Contest.judge(self, survey: Survey) -> Verdict {
       }
   }
 
-  challengers = @challengers(survey)
-  match verdict.decide(@edge, @best, @reach, challengers) {
+  zone_bests = @zone_bests(survey)
+  match verdict.decide(@edge, @best, @reach, zone_bests) {
     :tied(_, rivals) => {
-      proof dropping_losers_keeps_every_rival(self, survey.offsets, challengers, rivals)
+      proof dropping_losers_keeps_every_rival(self, survey.offsets, zone_bests, rivals)
       :tied(@best, rivals)
     }
     // The half's zone should have given a rival. This keeps that rule from resting on floats.
     :chosen(_) if @range.has(@best.pitch / 2.0) => {
       rivals: List<Candidate> = [search.score(survey.offsets, @best.pitch / 2.0)]
-      proof dropping_losers_keeps_every_rival(self, survey.offsets, challengers, [])
+      proof dropping_losers_keeps_every_rival(self, survey.offsets, zone_bests, [])
       :tied(@best, rivals)
     }
     :chosen(_) => :chosen(@best)
@@ -91,16 +91,16 @@ pub fn Contest.judge(self, survey: Survey) -> Verdict {
 proof fn dropping_losers_keeps_every_rival(
   contest: Contest,
   offsets: [F64],
-  challengers: [Candidate],
+  zone_bests: [Candidate],
   rivals: [Candidate],
 ) {
   require every pitch: Length {
     if contest.is_contender(pitch) {
-      any other in challengers { contest.stands_for(offsets, other, pitch) }
+      any other in zone_bests { contest.covers(offsets, other, pitch) }
     }
   }
 
-  require every other in challengers {
+  require every other in zone_bests {
     rivals.has(other) or other.squares >= contest.edge.ceiling(contest.best, other.pitch)
   }
 
@@ -108,7 +108,7 @@ proof fn dropping_losers_keeps_every_rival(
 }
 
 // Returns the best pitch of each rival zone.
-fn Contest.challengers(self, survey: Survey) -> List<Candidate> {
+fn Contest.zone_bests(self, survey: Survey) -> List<Candidate> {
   proved require survey.strays == 0
 
   claim every other in result {
@@ -117,7 +117,7 @@ fn Contest.challengers(self, survey: Survey) -> List<Candidate> {
 
   claim every pitch: Length {
     if @is_contender(pitch) {
-      any other in result { @stands_for(survey.offsets, other, pitch) }
+      any other in result { @covers(survey.offsets, other, pitch) }
     }
   }
 

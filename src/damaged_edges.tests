@@ -100,8 +100,8 @@ test "damage neither stretches nor shrinks the pitches that are chosen" {
 
     // The range has to leave out the pitches that fit exactly as well: 3/4 of the true one if every
     // third hole is left, and the next count of holes if only the ends are.
-    reach = if damage is :all_but_the_ends { 0.02 } else { 0.2 }
-    :chosen(fit) = sample.estimate(1.0 - reach, 1.0 + reach) else continue
+    leeway = if damage is :all_but_the_ends { 0.02 } else { 0.2 }
+    :chosen(fit) = sample.estimate(1.0 - leeway, 1.0 + leeway) else continue
     chosen += 1
     deviations += (fit.pitch - sample.pitch) / fit.pitch_error(sample.uncertainty)
     if sample.holes_lost(fit, sample.pitch).abs() >= 0.5 { misses += 1 }

@@ -59,7 +59,7 @@ spec fn Fit.is_of(self, offsets: [F64], edge: Edge) -> Bool {
   is_scored(offsets, @candidate(), 0)
     and identical(@holes, circle.wrap(offsets, @pitch))
     and identical(@chi_square, edge.chi_square(@candidate()))
-    and @is_within_noise == edge.fits(@candidate())
+    and @is_within_noise == edge.is_within_noise(@candidate())
 }
 
 // Whether `best` is in the range, and no other pitch there scores better.
@@ -175,7 +175,7 @@ pub fn describe(offsets: [F64], edge: Edge, candidate: Candidate) -> Fit {
     squares: candidate.squares,
     holes: circle.wrap(offsets, candidate.pitch),
     chi_square: edge.chi_square(candidate),
-    is_within_noise: edge.fits(candidate),
+    is_within_noise: edge.is_within_noise(candidate),
   }
 }
 
@@ -205,7 +205,7 @@ pub proof fn missing_holes_never_stretch(
 ) {
   require range.has(true_pitch)
 
-  // Losing all but every second or third hole can't pass for a wider row, however noisy the rest.
+  // Losing all but every second or third hole can't pass for a wider pitch, however noisy the rest.
   claim if estimate(positions, uncertainty, range) returns :chosen(fit) {
     fit.pitch / 2.0 < true_pitch
   }

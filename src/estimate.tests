@@ -23,10 +23,10 @@ test "a damaged edge gives its pitch, gauge and residuals" {
 }
 
 test "a pitch ties with its half and its third, even at the ends of the range" {
-  row = "0 1.8 3.6 5.4 9"
-  expect pitches(row, 0.02, PitchRange { low: 0.9, high: 1.8 }) == [1.8, 0.9]
-  expect pitches(row, 0.02, PitchRange { low: 0.5, high: 2.0 }) == [1.8, 0.9, 0.6]
-  expect pitches(row, 0.02, PitchRange { low: 1.0, high: 2.0 }) == [1.8]
+  edge = "0 1.8 3.6 5.4 9"
+  expect pitches(edge, 0.02, PitchRange { low: 0.9, high: 1.8 }) == [1.8, 0.9]
+  expect pitches(edge, 0.02, PitchRange { low: 0.5, high: 2.0 }) == [1.8, 0.9, 0.6]
+  expect pitches(edge, 0.02, PitchRange { low: 1.0, high: 2.0 }) == [1.8]
 }
 
 test "rounding doesn't break a tie, however fine the uncertainty" {
@@ -42,23 +42,23 @@ test "losing every other hole gives a tie, and one hole between them settles it"
 }
 
 test "a long tear ties the counts of holes across it, unless the measurements are fine enough" {
-  row = "0 1.6 32 33.6"
-  expect pitches(row, 0.03, usual) == [1.684, 1.6, 1.524]
-  expect pitches(row, 0.01, usual) == [1.6]
+  edge = "0 1.6 32 33.6"
+  expect pitches(edge, 0.03, usual) == [1.684, 1.6, 1.524]
+  expect pitches(edge, 0.01, usual) == [1.6]
 }
 
 test "a repeated position is a new measurement, so a list that's given twice may settle a tie" {
-  row = "0 1.6 32 33.6"
-  expect estimate_text(row, 0.022, usual) is :tied(_, _)
-  :chosen(once) = estimate_text(row, 0.01, usual) else panic("no pitch")
-  :chosen(twice) = estimate_text("{row} {row}", 0.022, usual) else panic("no pitch")
+  edge = "0 1.6 32 33.6"
+  expect estimate_text(edge, 0.022, usual) is :tied(_, _)
+  :chosen(once) = estimate_text(edge, 0.01, usual) else panic("no pitch")
+  :chosen(twice) = estimate_text("{edge} {edge}", 0.022, usual) else panic("no pitch")
   expect twice.pitch_error(0.022).is_near(once.pitch_error(0.022) / (2.0).sqrt(), 1e-12)
 }
 
 test "a rival between two steps of the scan ties, whatever the range" {
-  row = "-0.128 1.445 3.195 4.589 6.009 7.723"
+  edge = "-0.128 1.445 3.195 4.589 6.009 7.723"
   range = PitchRange { ..usual, low: each(1.2, 1.3, 1.41) }
-  expect pitches(row, 0.15, range) == [1.553, 1.413]
+  expect pitches(edge, 0.15, range) == [1.553, 1.413]
 }
 
 test "two holes are enough, if only one count fits between them" {
@@ -77,8 +77,8 @@ test "a hole that can be numbered either way ties two pitches, even within half 
   expect pitches(torn, 0.05, usual) == [1.601, 1.567]
 
   // The last hole is the 20th or the 21st, and the noise explains either.
-  row = List.filled_by(18, place => (1.6 * F64(place)).to_fixed(1)).join(" ") + " 31.2"
-  expect pitches(row, 0.11, usual) == [1.614, 1.586]
+  edge = List.filled_by(18, place => (1.6 * F64(place)).to_fixed(1)).join(" ") + " 31.2"
+  expect pitches(edge, 0.11, usual) == [1.614, 1.586]
 }
 
 test "positions that show no spacing are refused" {

@@ -31,8 +31,8 @@ fn expect_sound(offsets: [F64], narrow: Length, wide: Length, strays: Int) {
   }
 }
 
-// The edges run from exact rows to mere scatter, and the gaps from several turns wide down to a few
-// bits. Most gaps hold the row's own pitch, since that's where the floor is tight.
+// The edges run from exact ones to mere scatter, and the gaps from several turns wide down to a few
+// bits. Most gaps hold the edge's own pitch, since that's where the floor is tight.
 test "no pitch in a gap scores under its floor, at any scale" (seed: u32) {
   var rng = random.new(seed)
   for _ in 0..20 {

@@ -5,7 +5,7 @@
 import ./circle
 import ./contest { Contest }
 import ./estimate { Fit }
-import ./reading { Row }
+import ./reading { Input }
 import ./search { Length }
 import ./verdict { Span }
 
@@ -13,58 +13,62 @@ import ./verdict { Span }
 const half_a_hole = 0.499999999
 
 // Returns the best reading and one row for each other pitch, widest first.
-pub fn listed(row: Row, best: Fit, rivals: [Fit]) -> List<Fit> {
+pub fn rows(input: Input, best: Fit, rivals: [Fit]) -> List<Fit> {
   claim if not rivals.is_empty() { result.size >= 2 }
   claim every fit in result { fit.pitch <= result[0].pitch }
-  claim is_permutation(result, rival_rows(row, contest_of(row, best), rivals) + [best])
+  claim is_permutation(result, rival_rows(input, contest_of(input, best), rivals) + [best])
 
-  (rival_rows(row, contest_of(row, best), rivals) + [best]).sorted_by(fit => -fit.pitch)
+  (rival_rows(input, contest_of(input, best), rivals) + [best]).sorted_by(fit => -fit.pitch)
 }
 
-fn contest_of(row: Row, best: Fit) -> Contest {
-  row.contest(best.candidate(), best.strays.map(stray => stray.index))
+fn contest_of(input: Input, best: Fit) -> Contest {
+  input.contest(best.candidate(), best.strays.map(stray => stray.index))
 }
 
 // Returns the rivals' rows, by fewest strays and then lowest chi-square.
-fn rival_rows(row: Row, contest: Contest, rivals: [Fit]) -> List<Fit> {
+fn rival_rows(input: Input, contest: Contest, rivals: [Fit]) -> List<Fit> {
   claim result.is_empty() == rivals.is_empty()
   claim every fit in result {
-    any rival in rivals { identical(fit, placed(row, contest, rival)) }
+    any rival in rivals { identical(fit, placed(input, contest, rival)) }
   }
 
-  claim has_no_repeat(row, contest.edge.span, result)
+  claim has_no_repeat(input, contest.edge.span, result)
   claim every rival in rivals {
-    has_row_for(row, contest.edge.span, result, placed(row, contest, rival))
+    has_row_for(input, contest.edge.span, result, placed(input, contest, rival))
   }
 
   // They're all still distinct from the best once they're placed, so it can't stand for any.
-  moved = rivals.map(rival => placed(row, contest, rival))
-  without_repeats(row, contest.edge.span, moved.sorted_by(fit => (fit.strays.size, fit.chi_square)))
+  moved = rivals.map(rival => placed(input, contest, rival))
+  without_repeats(
+    input,
+    contest.edge.span,
+    moved.sorted_by(fit => (fit.strays.size, fit.chi_square)),
+  )
 }
 
 // Moves the rival to where it fits best, unless that's just the best pitch again.
-fn placed(row: Row, contest: Contest, rival: Fit) -> Fit {
+fn placed(input: Input, contest: Contest, rival: Fit) -> Fit {
   claim identical(result, rival)
-    or (row.range.has(result.pitch)
+    or (input.range.has(result.pitch)
       and contest.edge.is_distinct(contest.best, contest.reach, result.pitch)
-      and identical(result, row.fit_at(result.pitch, rival.strays.size)))
+      and identical(result, input.fit_at(result.pitch, rival.strays.size)))
 
-  reached = refitted(row, rival)
+  reached = refitted(input, rival)
   if contest.edge.is_distinct(contest.best, contest.reach, reached.pitch) { reached } else { rival }
 }
 
 // Goes to the pitch in the range that best fits the reading's own holes. If they're numbered or set
 // aside differently there, it goes on from there. Each step has to gain more than rounding could,
 // so two numberings that fit alike can't take turns forever.
-fn refitted(row: Row, start: Fit) -> Fit {
+fn refitted(input: Input, start: Fit) -> Fit {
   claim identical(result, start)
-    or (row.range.has(result.pitch)
-      and identical(result, row.fit_at(result.pitch, start.strays.size)))
+    or (input.range.has(result.pitch)
+      and identical(result, input.fit_at(result.pitch, start.strays.size)))
 
   var fit = start
   while search.least_squares_pitch(fit.holes, fit.pitch) is some(pitch) {
-    next = row.fit_at(row.range.nearest(pitch), start.strays.size)
-    rounding = circle.rounding(fit.holes.size, search.span(row.offsets), fit.squares)
+    next = input.fit_at(input.range.nearest(pitch), start.strays.size)
+    rounding = circle.rounding(fit.holes.size, search.span(input.offsets), fit.squares)
     if next.squares >= fit.squares - rounding { break }
     fit = next
   }
@@ -73,26 +77,28 @@ fn refitted(row: Row, start: Fit) -> Fit {
 }
 
 // Whether no fit is the same pitch as an earlier one.
-spec fn has_no_repeat(row: Row, span: Span, fits: [Fit]) -> Bool {
+spec fn has_no_repeat(input: Input, span: Span, fits: [Fit]) -> Bool {
   every later in 0..fits.size {
-    every earlier in 0..later { not stands_for(row, span, fits[earlier], fits[later].pitch) }
+    every earlier in 0..later {
+      not stands_for(input, span, fits[earlier], fits[later].pitch)
+    }
   }
 }
 
-spec fn has_row_for(row: Row, span: Span, fits: [Fit], rival: Fit) -> Bool {
+spec fn has_row_for(input: Input, span: Span, fits: [Fit], rival: Fit) -> Bool {
   any fit in fits {
-    identical(fit, rival) or stands_for(row, span, fit, rival.pitch)
+    identical(fit, rival) or stands_for(input, span, fit, rival.pitch)
   }
 }
 
 // Leaves out each fit that an earlier one, which is kept, stands for.
-fn without_repeats(row: Row, span: Span, ranked: [Fit]) -> List<Fit> {
+fn without_repeats(input: Input, span: Span, ranked: [Fit]) -> List<Fit> {
   claim every fit in result {
     any given in ranked { identical(fit, given) }
   }
 
-  claim has_no_repeat(row, span, result)
-  claim every fit in ranked { has_row_for(row, span, result, fit) }
+  claim has_no_repeat(input, span, result)
+  claim every fit in ranked { has_row_for(input, span, result, fit) }
 
   // A tie may have 100,000 rivals, so each is compared only with those that have about its count of
   // holes along the edge.
@@ -102,8 +108,8 @@ fn without_repeats(row: Row, span: Span, ranked: [Fit]) -> List<Fit> {
       any given in ranked { identical(other, given) }
     }
 
-    invariant has_no_repeat(row, span, kept)
-    invariant every done in ranked[..at] { has_row_for(row, span, kept, done) }
+    invariant has_no_repeat(input, span, kept)
+    invariant every done in ranked[..at] { has_row_for(input, span, kept, done) }
     invariant every index, other in kept {
       whole_holes(span, other.pitch) returns _
         and by_count.get(whole_holes(span, other.pitch)) is some(indexes)
@@ -113,7 +119,7 @@ fn without_repeats(row: Row, span: Span, ranked: [Fit]) -> List<Fit> {
     count = whole_holes(span, fit.pitch)
     is_repeat = [count - 1, count, count + 1].any(near => {
       by_count.get(near) is some(indexes)
-        and indexes.any(index => stands_for(row, span, kept[index], fit.pitch))
+        and indexes.any(index => stands_for(input, span, kept[index], fit.pitch))
     })
 
     if is_repeat { continue }
@@ -127,7 +133,7 @@ fn without_repeats(row: Row, span: Span, ranked: [Fit]) -> List<Fit> {
 
     prove every other in kept {
       if count - 1 <= whole_holes(span, other.pitch) <= count + 1 {
-        not stands_for(row, span, other, fit.pitch)
+        not stands_for(input, span, other, fit.pitch)
       }
     }
 
@@ -171,9 +177,9 @@ proof fn near_numbers_have_near_floors(first: F64, second: F64) {
 
 // Whether `pitch` is under half a hole from the fit's along `span`, and under six of the fit's
 // standard errors.
-fn stands_for(row: Row, span: Span, fit: Fit, pitch: Length) -> Bool {
+fn stands_for(input: Input, span: Span, fit: Fit, pitch: Length) -> Bool {
   claim if result { is_near(span, fit.pitch, pitch) }
 
-  reach = row.edge_for(fit.strays.size).reach(fit.candidate(), search.place_spread(fit.holes))
+  reach = input.edge_for(fit.strays.size).reach(fit.candidate(), search.place_spread(fit.holes))
   is_near(span, fit.pitch, pitch) and (pitch - fit.pitch).abs() < reach
 }

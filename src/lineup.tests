@@ -4,34 +4,34 @@ import ./shown { shown_fits }
 import ./strays { Allowance }
 
 // Half a hole along this edge is about 0.06 mm of pitch.
-fn row_at(uncertainty: Length) -> Row {
+fn input_at(uncertainty: Length) -> Input {
   positions = ruler.parse_positions("0 1.6 3.2 4.8 6.4 20.8")
-  Row.of(positions, uncertainty, PitchRange { low: 0.5, high: 4.0 })
+  Input.of(positions, uncertainty, PitchRange { low: 0.5, high: 4.0 })
 }
 
-fn Row.kept_pitches(self, pitches: [Length]) -> List<F64> {
+fn Input.kept_pitches(self, pitches: [Length]) -> List<F64> {
   without_repeats(self, 20.8, pitches.map(pitch => @fit_at(pitch, 0))).map(fit => fit.pitch)
 }
 
 test "a rival on the border of two zones is shown once" {
-  expect row_at(0.03).kept_pitches([1.6, 1.6, 0.5]) == [1.6, 0.5]
+  expect input_at(0.03).kept_pitches([1.6, 1.6, 0.5]) == [1.6, 0.5]
 }
 
 test "a pitch is a repeat until it's six of the row's standard errors away" {
-  row = row_at(0.03)
-  step = each(-1.0, 1.0) * row.fit_at(1.6, 0).pitch_error(0.03)
-  expect row.kept_pitches([1.6, 1.6 + 5.999 * step]) == [1.6]
-  expect row.kept_pitches([1.6, 1.6 + 6.001 * step]).size == 2
+  input = input_at(0.03)
+  step = each(-1.0, 1.0) * input.fit_at(1.6, 0).pitch_error(0.03)
+  expect input.kept_pitches([1.6, 1.6 + 5.999 * step]) == [1.6]
+  expect input.kept_pitches([1.6, 1.6 + 6.001 * step]).size == 2
 }
 
 test "a pitch is a repeat until it's half a hole away, whatever the row's count of holes" {
   (count, side) = (each(12.6, 13.0, 13.4), each(-1.0, 1.0))
-  expect row_at(1.0).kept_pitches([20.8 / count, 20.8 / (count + 0.499 * side)]).size == 1
-  expect row_at(1.0).kept_pitches([20.8 / count, 20.8 / (count + 0.501 * side)]).size == 2
+  expect input_at(1.0).kept_pitches([20.8 / count, 20.8 / (count + 0.499 * side)]).size == 1
+  expect input_at(1.0).kept_pitches([20.8 / count, 20.8 / (count + 0.501 * side)]).size == 2
 }
 
 test "a rival that's left out stands for no other" {
-  expect row_at(1.0).kept_pitches([1.6, 1.64, 1.68]) == [1.6, 1.68]
+  expect input_at(1.0).kept_pitches([1.6, 1.64, 1.68]) == [1.6, 1.68]
 }
 
 fn pitches(
@@ -52,7 +52,7 @@ test "a rival that's exactly half a hole from a row is listed" {
 }
 
 test "a rival that keeps only one hole isn't moved" {
-  row = Row.of(ruler.parse_positions("5 5.01 5.02 5.03 5.7"), 0.03, row_at(0.03).range)
-  start = row.fit_at(2.0, 1)
-  expect refitted(row, start) == start
+  input = Input.of(ruler.parse_positions("5 5.01 5.02 5.03 5.7"), 0.03, input_at(0.03).range)
+  start = input.fit_at(2.0, 1)
+  expect refitted(input, start) == start
 }

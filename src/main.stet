@@ -3,7 +3,7 @@ import cli
 import io
 import ./catalog
 import ./lineup
-import ./reading { Row }
+import ./reading { Input }
 import ./report { Report }
 import ./ruler { Position }
 import ./search { Length, PitchRange }
@@ -73,17 +73,17 @@ fn main() -> u8 {
     }
   }
 
-  claim before lineup.listed(row, first, others) {
+  claim before lineup.rows(input, first, others) {
     any estimate_with_strays(given, uncertainty, within, _) returned found {
       found is :tied(best, rivals)
         and identical(best, first)
         and identical(rivals, others)
-        and identical(row, Row.of(given, uncertainty, within))
+        and identical(input, Input.of(given, uncertainty, within))
     }
   }
 
   claim before Report.tied(_, shown) {
-    any lineup.listed(_, _, _) returned fits { identical(fits, shown) }
+    any lineup.rows(_, _, _) returned fits { identical(fits, shown) }
   }
 
   claim before catalog.line(shown, uncertainty) {
@@ -140,8 +140,8 @@ fn main() -> u8 {
     }
     :chosen(fit) => print(page.chosen(fit), if fit.is_within_noise { :chosen } else { :poor_fit })
     :tied(best, rivals) => {
-      row = Row.of(positions, options.uncertainty, range)
-      print(page.tied(lineup.listed(row, best, rivals)), :tied)
+      input = Input.of(positions, options.uncertainty, range)
+      print(page.tied(lineup.rows(input, best, rivals)), :tied)
     }
     :unusable(problem) => refuse(:bad_input, problem.message)
   }

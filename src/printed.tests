@@ -63,7 +63,7 @@ fn Printed.check_residuals(self, pitches: [F64]) {
       total += residual
     }
 
-    expect total.abs() <= 0.00005001 * F64(@rows.size)  // The ideal row is centered on the holes.
+    expect total.abs() <= 0.00005001 * F64(@rows.size)  // The ideal holes are centered.
   }
 }
 

@@ -11,16 +11,16 @@ import ./survey { Survey }
 import ./verdict { Edge }
 
 // The positions are in rising order, and any of them may be false.
-pub data Row {
+pub data Input {
   positions: List<Position>,
   offsets: List<F64>,
   uncertainty: Length,
   range: PitchRange,
 }
 
-pub fn Row.of(positions: [Position], uncertainty: Length, range: PitchRange) -> Row {
+pub fn Input.of(positions: [Position], uncertainty: Length, range: PitchRange) -> Input {
   from_lowest = ruler.from_lowest(positions)
-  Row { positions: from_lowest, offsets: ruler.offsets(from_lowest), uncertainty, range }
+  Input { positions: from_lowest, offsets: ruler.offsets(from_lowest), uncertainty, range }
 }
 
 pub data Best {
@@ -32,14 +32,14 @@ pub data Best {
 pub type Finding = sound(Best) | one_hole | unsound
 
 // Whether `alone` is the plain estimate of the positions that aren't set aside.
-pub spec fn Row.gives(self, aside: [Int], alone: Estimate) -> Bool {
+pub spec fn Input.gives(self, aside: [Int], alone: Estimate) -> Bool {
   arcs.without(@positions, aside) returns _
     and estimate(arcs.without(@positions, aside), @uncertainty, @range) returns _
     and identical(estimate(arcs.without(@positions, aside), @uncertainty, @range), alone)
 }
 
 // Whether the fit is within its noise limit, and is what the kept positions give by themselves.
-pub spec fn Row.is_sound(self, best: Best) -> Bool {
+pub spec fn Input.is_sound(self, best: Best) -> Bool {
   best.fit.is_within_noise
     and @range.has(best.fit.pitch)
     and @gives(best.aside, best.alone)
@@ -53,13 +53,13 @@ pub spec fn Row.is_sound(self, best: Best) -> Bool {
 }
 
 // Whether there's a survey for each count of strays, from none to `most`.
-pub spec fn Row.has_surveys(self, surveys: [Survey], most: Int) -> Bool {
+pub spec fn Input.has_surveys(self, surveys: [Survey], most: Int) -> Bool {
   surveys.size == most + 1 and every strays, survey in surveys {
     survey.strays == strays and identical(survey.offsets, @offsets)
   }
 }
 
-pub fn Row.surveys(self, most: Int) -> List<Survey> {
+pub fn Input.surveys(self, most: Int) -> List<Survey> {
   claim @has_surveys(result, most)
 
   List.filled_by(most + 1, strays => Survey(@offsets, @range, strays))
@@ -67,22 +67,22 @@ pub fn Row.surveys(self, most: Int) -> List<Survey> {
 
 // Returns the edge by which a survey's scores are judged. It has as many positions as are kept, but
 // the span of them all, since that's what the scores' rounding goes by.
-pub fn Row.edge_for(self, strays: Int) -> Edge {
+pub fn Input.edge_for(self, strays: Int) -> Edge {
   Edge { ..Edge.of(@offsets, @uncertainty), hole_count: @offsets.size - strays }
 }
 
-pub fn Row.kept_offsets(self, aside: [Int]) -> List<F64> {
+pub fn Input.kept_offsets(self, aside: [Int]) -> List<F64> {
   ruler.offsets(arcs.without(@positions, aside))
 }
 
 // What's far from a reading and what's distinct from it go by its kept positions.
-pub fn Row.contest(self, best: Candidate, aside: [Int]) -> Contest {
+pub fn Input.contest(self, best: Candidate, aside: [Int]) -> Contest {
   kept = @kept_offsets(aside)
   Contest.of(kept, Edge.of(kept, @uncertainty), @range, best)
 }
 
 // Returns the survey's reading with the lowest chi-square, if that's sound.
-pub fn Row.best_in(self, survey: Survey) -> Finding {
+pub fn Input.best_in(self, survey: Survey) -> Finding {
   claim if result is :sound(best) { @is_sound(best) and best.aside.size == survey.strays }
 
   ceiling = @edge_for(survey.strays).noise_ceiling()
@@ -104,7 +104,7 @@ pub fn Row.best_in(self, survey: Survey) -> Finding {
 }
 
 // Returns the figures of the reading that sets aside the `strays` positions that fit `pitch` worst.
-pub fn Row.fit_at(self, pitch: Length, strays: Int) -> Fit {
+pub fn Input.fit_at(self, pitch: Length, strays: Int) -> Fit {
   claim identical(result.pitch, pitch)
 
   aside = arcs.worst(@offsets, pitch, strays)
@@ -113,7 +113,7 @@ pub fn Row.fit_at(self, pitch: Length, strays: Int) -> Fit {
 }
 
 // Adds the strays to a fit of the other positions.
-pub fn Row.marked(self, fit: Fit, aside: [Int]) -> Fit {
+pub fn Input.marked(self, fit: Fit, aside: [Int]) -> Fit {
   claim identical(result, Fit { ..fit, strays: result.strays })
   claim result.strays.map(stray => stray.index) == aside
 
@@ -127,7 +127,7 @@ pub fn Row.marked(self, fit: Fit, aside: [Int]) -> Fit {
 }
 
 // So the ruler's zero can't change which rows a tie lists, or where.
-pub proof fn row_ignores_the_zero(
+pub proof fn input_ignores_the_zero(
   positions: [Position],
   shifted: [Position],
   shift: i128,
@@ -136,7 +136,7 @@ pub proof fn row_ignores_the_zero(
 ) {
   require ruler.is_shifted(positions, shifted, shift)
 
-  claim if Row.of(positions, uncertainty, range) returns before {
-    if Row.of(shifted, uncertainty, range) returns after { identical(before, after) }
+  claim if Input.of(positions, uncertainty, range) returns before {
+    if Input.of(shifted, uncertainty, range) returns after { identical(before, after) }
   }
 }

@@ -96,8 +96,8 @@ pub fn Report.tied(self, fits: [Fit]) -> Text {
   claim lone_hole_warning never called
   claim Report.stride_warning never called
 
-  // The report has the residuals of the first pitch, which is the widest, and of one that fits
-  // best.
+  // The report has the residuals of the first pitch, which is the widest, and of one with the
+  // lowest chi-square.
   claim any Report.residual_table(_, shown) returned residuals {
     result.contains(residuals)
       and (any fit in shown { identical(fit, fits[0]) })
@@ -114,16 +114,17 @@ pub fn Report.tied(self, fits: [Fit]) -> Text {
   sections.join("\n")
 }
 
-// Picks the widest pitches, but the best takes the last one's place if it isn't among them.
+// Picks the widest pitches, but the lowest chi-square takes the last one's place if it isn't among
+// them. With strays, that may be a rival's, and not the best reading's.
 fn pick_for_residuals(fits: [Fit]) -> List<Fit> {
-  best = best_row(fits)
-  if best < max_residual_tables { return copy fits.first_items(max_residual_tables) }
-  fits.first_items(max_residual_tables - 1) + [fits[best]]
+  lowest = lowest_chi_square_row(fits)
+  if lowest < max_residual_tables { return copy fits.first_items(max_residual_tables) }
+  fits.first_items(max_residual_tables - 1) + [fits[lowest]]
 }
 
 // Returns the first row with the lowest chi-square as printed. The hidden digits mustn't count,
 // since a pitch and its fractions differ there by rounding alone.
-fn best_row(fits: [Fit]) -> Int {
+fn lowest_chi_square_row(fits: [Fit]) -> Int {
   least = fits.min_by(fit => fit.chi_square) else panic("a tie has pitches")
   lowest = chi_square_text(least)
   fits.find_where(fit => chi_square_text(fit) == lowest) else panic("the least is one of the fits")
@@ -174,11 +175,11 @@ fn lone_hole_warning(place: Int) -> Text {
 }
 
 fn Report.pitch_table(self, fits: [Fit]) -> Text {
-  var rows: List<List<Text>> = [
+  var lines: List<List<Text>> = [
     ["Pitch (mm)", "Gauge", "Missing", "Strays", "RMS residual", "Chi-square"],
   ]
   for fit in fits {
-    rows.push([
+    lines.push([
       @length(fit.pitch),
       @gauge(fit.gauge()),
       "{circle.count_missing(fit.holes)}",
@@ -189,25 +190,25 @@ fn Report.pitch_table(self, fits: [Fit]) -> Text {
   }
 
   if not @counts_strays(fits) {
-    for edit row in rows { _ = row.remove(strays_column) }
+    for edit line in lines { _ = line.remove(strays_column) }
   }
 
-  right_aligned(rows)
+  right_aligned(lines)
 }
 
-// Has a row for each position, and a pair of columns for each fit.
+// Has a line for each position, and a pair of columns for each fit.
 fn Report.residual_table(self, fits: [Fit]) -> Text {
   var heading: List<Text> = ["Position"]
   for _ in fits { heading.append(["Hole", "Residual"]) }
 
-  var rows: List<List<Text>> = [heading]
+  var lines: List<List<Text>> = [heading]
   for i, position in @positions {
-    var row: List<Text> = [ruler.format_position(position, @length_places())]
-    for fit in fits { row.append(@hole_cells(fit, i)) }
-    rows.push(row)
+    var line: List<Text> = [ruler.format_position(position, @length_places())]
+    for fit in fits { line.append(@hole_cells(fit, i)) }
+    lines.push(line)
   }
 
-  right_aligned(rows)
+  right_aligned(lines)
 }
 
 // Returns the hole and the residual of the position that's at `index` along the edge.
@@ -220,8 +221,8 @@ fn Report.hole_cells(self, fit: Fit, index: Int) -> List<Text> {
   ["{hole.place + 1}", with_sign(hole.residual, @length_places())]
 }
 
-fn right_aligned(rows: [List<Text>]) -> Text {
-  unicode.format_table(rows, List.filled(rows[0].size, unicode.Align.right))
+fn right_aligned(lines: [List<Text>]) -> Text {
+  unicode.format_table(lines, List.filled(lines[0].size, unicode.Align.right))
 }
 
 // Lengths have at least four places, and enough to show a hundredth of the uncertainty.

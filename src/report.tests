@@ -1,6 +1,6 @@
 import random
 import ./lineup
-import ./reading { Row }
+import ./reading { Input }
 import ./strays { estimate_with_strays }
 
 // Reports on the positions, for pitches from `low` to `high`.
@@ -17,7 +17,7 @@ fn report_on(
   match estimate_with_strays(positions, uncertainty, range, most) {
     :chosen(fit) => report.chosen(fit)
     :tied(best, rivals) =>
-      report.tied(lineup.listed(Row.of(positions, uncertainty, range), best, rivals))
+      report.tied(lineup.rows(Input.of(positions, uncertainty, range), best, rivals))
     :unusable(problem) => panic("the edge was refused: {problem.message}")
   }
 }
@@ -135,9 +135,9 @@ test "each ± is the least that can be printed without understating the error" (
 
     (pitch, noise) = (F64(hundredths) / 100.0, F64(rng.below(30)) / 1000.0)
     four = [-noise, noise, F64(gap) * pitch - noise, F64(gap) * pitch + noise]
-    row = four.map(at => "{at.to_fixed(3)} ").join("").repeat(n * n)
+    edge = four.map(at => "{at.to_fixed(3)} ").join("").repeat(n * n)
     (low, high) = (pitch * (0.99 - 0.1 * rng.float()), pitch * (1.01 + 0.1 * rng.float()))
-    text = report_on(row, F64(picometers) / 1e9, low, high)
+    text = report_on(edge, F64(picometers) / 1e9, low, high)
 
     pitch_error = least_above(picometers, 1_000_000_000 * n * gap, 4)
     gauge_error = least_above(20 * picometers, 100_000 * n * gap * hundredths * hundredths, 3)
@@ -256,7 +256,7 @@ test "neither of two holes is lone" {
     """
 }
 
-test "a long tie shows the best pitch's residuals in place of the fourth's" {
+test "a long tie shows the lowest chi-square's residuals in place of the fourth's" {
   expect report_on("0 1.6 32 33.6", uncertainty: 0.12, low: 1.4) == """
     No pitch chosen: 8 pitches can't be told apart at this uncertainty.
 
@@ -280,7 +280,7 @@ test "a long tie shows the best pitch's residuals in place of the fourth's" {
     """
 }
 
-test "of chi-squares that print the same, the widest pitch's counts as the best" {
+test "of chi-squares that print the same, the widest pitch's counts as the lowest" {
   expect report_on("0 1.61 3.19 4.8 12.8", uncertainty: 0.005, low: 0.3) == """
     No pitch chosen: 5 pitches can't be told apart at this uncertainty.
 
@@ -302,7 +302,7 @@ test "of chi-squares that print the same, the widest pitch's counts as the best"
     """
 }
 
-test "the best pitch's residuals are shown once, whichever row it's in" {
+test "the lowest chi-square's residuals are shown once, whichever row it's in" {
   (high, pitches) = each(
     (1.8, "1.7772, 1.6840, 1.6000, 1.5240"),
     (1.9, "1.8814, 1.7772, 1.6840, 1.6000"),
@@ -335,8 +335,8 @@ test "a nick is set aside, and shown as a stray" {
 }
 
 test "holes are numbered from the first kept position" {
-  row = "7.88 5.01 4.43 6.42 10.73 9.27 13.59 12.71 14.98 17.87 16.44 19.27 22.16"
-  expect report_on(row, most: 3) == """
+  edge = "7.88 5.01 4.43 6.42 10.73 9.27 13.59 12.71 14.98 17.87 16.44 19.27 22.16"
+  expect report_on(edge, most: 3) == """
     Pitch         1.4286 ± 0.0025 mm
     Gauge         14.000 ± 0.024 holes in 2 cm
     Holes         11 measured, 2 missing
@@ -427,8 +427,8 @@ test "in a tie, each pitch marks its own strays" {
 }
 
 test "a lone hole goes by the kept positions" {
-  row = "0.01 1.58 3.22 4.81 6.39 11.83 17.6 18.22"
-  expect report_on(row, low: 1.5, high: 1.7, most: 2) == """
+  edge = "0.01 1.58 3.22 4.81 6.39 11.83 17.6 18.22"
+  expect report_on(edge, low: 1.5, high: 1.7, most: 2) == """
     Pitch         1.5997 ± 0.0035 mm
     Gauge         12.503 ± 0.027 holes in 2 cm
     Holes         6 measured, 6 missing
@@ -479,10 +479,10 @@ test "a poor fit says that setting aside wouldn't help" {
 }
 
 test "a tie in which no reading is sound only gains the warning's last line" {
-  row = "0.03 1.56 3.21 4.85 6.38 7.94 9.62 11.25"
-  (plain, end) = (report_on(row, 0.003, low: 0.7), "a wider range of pitches.\n")
+  edge = "0.03 1.56 3.21 4.85 6.38 7.94 9.62 11.25"
+  (plain, end) = (report_on(edge, 0.003, low: 0.7), "a wider range of pitches.\n")
   expect plain.starts_with("No pitch chosen") and plain.contains(end)
-  expect report_on(row, 0.003, low: 0.7, most: 2)
+  expect report_on(edge, 0.003, low: 0.7, most: 2)
     == plain.replace(end, "{end}Setting aside up to 2 wouldn't make it fit.\n")
 }
 
@@ -565,8 +565,8 @@ test "a pitch at an end of the range is listed once" {
 }
 
 test "with strays, one pitch measured a little differently is listed once" {
-  row = "1.61 3.17 9.58 14.42 16.00 17.59 19.21 22.40"
-  expect report_on(row, 0.02, 1.0, 4.0, most: 3) == """
+  edge = "1.61 3.17 9.58 14.42 16.00 17.59 19.21 22.40"
+  expect report_on(edge, 0.02, 1.0, 4.0, most: 3) == """
     No pitch chosen: 3 pitches can't be told apart at this uncertainty.
 
     Pitch (mm)   Gauge  Missing  Strays  RMS residual  Chi-square
@@ -589,7 +589,7 @@ test "with strays, one pitch measured a little differently is listed once" {
 }
 
 test "a dip that lies across the border of two zones is listed once" {
-  (row, uncertainty, low, high, most, pitch) = each<(
+  (edge, uncertainty, low, high, most, pitch) = each<(
     Text,
     Length,
     Length,
@@ -601,7 +601,7 @@ test "a dip that lies across the border of two zones is listed once" {
     ("1.0 3.6 7.3 9.1 11.0 14.7 16.2 18.0 20.3 21.7 23.7", 0.15, 1.2, 2.2, 0, "1.7786"),
     ("1.4 3.3 4.7 6.3 7.7 9.2 10.7 13.7 15.3 17.0 19.0", 0.15, 1.0, 2.0, 0, "1.0448"),
   )
-  expect report_on(row, uncertainty, low, high, most).count("\n    {pitch}  ") == 1
+  expect report_on(edge, uncertainty, low, high, most).count("\n    {pitch}  ") == 1
 }
 
 test "a rival is shown at the pitch that best fits its own holes" {

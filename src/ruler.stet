@@ -7,7 +7,7 @@ const decimal_places = 20  // This is enough for a float that another program pr
 const units_per_mm = 1e20
 const max_units: i128 = 100_000_000_000_000_000_000_000_000_000_000  // 10^12 mm
 
-// A reading on the ruler, in units of 10^-20 mm.
+// A point on the ruler, in units of 10^-20 mm.
 pub type Position = i128 where -max_units <= it <= max_units
 
 pub data BadPosition { line_number: Int, word: Text }

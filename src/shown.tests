@@ -1,7 +1,7 @@
 // Gives other tests the pitches that a user would see.
 import ./estimate { Fit }
 import ./lineup
-import ./reading { Row }
+import ./reading { Input }
 import ./ruler { Position }
 import ./search { Length, PitchRange }
 import ./strays { Allowance, estimate_with_strays }
@@ -15,7 +15,7 @@ pub fn shown_fits(
 ) -> List<Fit> {
   match estimate_with_strays(positions, uncertainty, range, most) {
     :chosen(fit) => [fit]
-    :tied(best, rivals) => lineup.listed(Row.of(positions, uncertainty, range), best, rivals)
+    :tied(best, rivals) => lineup.rows(Input.of(positions, uncertainty, range), best, rivals)
     :unusable(problem) => panic("the edge was refused: {problem.message}")
   }
 }

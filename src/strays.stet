@@ -1,7 +1,7 @@
 // The estimate when some of the positions may be false: the best reading, set against the others.
 import ./estimate { Estimate, Fit, estimate }
-import ./reading { Best, Row }
-import ./rivals { Challenge }
+import ./reading { Best, Input }
+import ./stray_contest { StrayContest }
 import ./ruler { Position }
 import ./search { Length, PitchRange }
 import ./survey { Survey }
@@ -24,14 +24,14 @@ spec fn is_well_formed(found: Estimate, range: PitchRange) -> Bool {
 
 // Whether `fit` is `best` with its strays marked. So it's sound, it's what would be chosen if they
 // were deleted, and no reading with as many strays or more is its rival.
-spec fn stands_alone(row: Row, best: Best, most: Allowance, fit: Fit) -> Bool {
-  row.is_sound(best)
+spec fn stands_alone(input: Input, best: Best, most: Allowance, fit: Fit) -> Bool {
+  input.is_sound(best)
     and best.alone is :chosen(_)
     and identical(fit, Fit { ..best.fit, strays: fit.strays })
     and fit.strays.map(stray => stray.index) == best.aside
     and best.aside.size <= most
-    and challenge(row, best, most) returns _
-    and challenge(row, best, most).has_no_rival()
+    and contest_with_strays(input, best, most) returns _
+    and contest_with_strays(input, best, most).has_no_rival()
 }
 
 pub fn estimate_with_strays(
@@ -46,11 +46,11 @@ pub fn estimate_with_strays(
 
   // The plain estimate is given only if no reading is sound.
   claim if most > 0 and result is :chosen(fit) {
-    row = Row.of(positions, uncertainty, range)
-    if sound_estimate(row, most) is none {
+    input = Input.of(positions, uncertainty, range)
+    if sound_estimate(input, most) is none {
       identical(result, estimate(positions, uncertainty, range))
     } else {
-      any best: Best { stands_alone(row, best, most, fit) }
+      any best: Best { stands_alone(input, best, most, fit) }
     }
   }
 
@@ -58,24 +58,24 @@ pub fn estimate_with_strays(
   if positions.size < most + least_kept { return :unusable(:too_few_to_keep) }
   if not search.is_searchable(ruler.offsets(positions), range) { return :unusable(:too_long) }
 
-  sound_estimate(Row.of(positions, uncertainty, range), most)
+  sound_estimate(Input.of(positions, uncertainty, range), most)
     else estimate(positions, uncertainty, range)
 }
 
 // Returns none if no reading is sound.
-fn sound_estimate(row: Row, most: Allowance) -> Estimate? {
+fn sound_estimate(input: Input, most: Allowance) -> Estimate? {
   claim if result is some(found) {
-    is_well_formed(found, row.range) and found is not :unusable(:too_few_to_keep)
+    is_well_formed(found, input.range) and found is not :unusable(:too_few_to_keep)
   }
 
   claim if result is some(:chosen(fit)) {
-    any best: Best { stands_alone(row, best, most, fit) }
+    any best: Best { stands_alone(input, best, most, fit) }
   }
 
-  surveys = row.surveys(most)
+  surveys = input.surveys(most)
   for survey in surveys {
-    match row.best_in(survey) {
-      :sound(best) => return judge(row, best, most, surveys)
+    match input.best_in(survey) {
+      :sound(best) => return judge(input, best, most, surveys)
       :one_hole => return :unusable(:one_hole)
       :unsound => {}
     }
@@ -84,30 +84,32 @@ fn sound_estimate(row: Row, most: Allowance) -> Estimate? {
   none
 }
 
-fn judge(row: Row, best: Best, most: Allowance, surveys: [Survey]) -> Estimate {
-  proved require row.is_sound(best) and best.aside.size <= most and row.has_surveys(surveys, most)
+fn judge(input: Input, best: Best, most: Allowance, surveys: [Survey]) -> Estimate {
+  proved require input.is_sound(best)
+    and best.aside.size <= most
+    and input.has_surveys(surveys, most)
 
-  claim is_well_formed(result, row.range) and result is not :unusable(_)
-  claim if result is :chosen(fit) { stands_alone(row, best, most, fit) }
+  claim is_well_formed(result, input.range) and result is not :unusable(_)
+  claim if result is :chosen(fit) { stands_alone(input, best, most, fit) }
 
-  others = challenge(row, best, most).rivals(surveys)
+  others = contest_with_strays(input, best, most).rivals(surveys)
   if not others.is_empty() {
-    fits = others.map(rival => row.fit_at(rival.pitch, rival.strays))
-    return :tied(row.marked(best.fit, best.aside), fits)
+    fits = others.map(rival => input.fit_at(rival.pitch, rival.strays))
+    return :tied(input.marked(best.fit, best.aside), fits)
   }
 
   // A tie of the kept positions alone should have given a rival. This keeps that, and so the rule
   // for a pitch's half, from resting on floats.
   match best.alone {
     :tied(first, fits) =>
-      :tied(row.marked(first, best.aside), fits.map(fit => row.marked(fit, best.aside)))
-    else => :chosen(row.marked(best.fit, best.aside))
+      :tied(input.marked(first, best.aside), fits.map(fit => input.marked(fit, best.aside)))
+    else => :chosen(input.marked(best.fit, best.aside))
   }
 }
 
-fn challenge(row: Row, best: Best, most: Allowance) -> Challenge {
-  contest = row.contest(best.fit.candidate(), best.aside)
-  Challenge { row, contest, fewest: best.aside.size, most }
+fn contest_with_strays(input: Input, best: Best, most: Allowance) -> StrayContest {
+  contest = input.contest(best.fit.candidate(), best.aside)
+  StrayContest { input, contest, fewest: best.aside.size, most }
 }
 
 // Moving the ruler's zero changes nothing in the estimate, including which positions are set aside.

@@ -18,16 +18,16 @@ test "no more are set aside than it takes" {
 }
 
 test "a repeated false position counts each time" {
-  row = "0 1.6 3.2 4.8 5.3 5.3 6.4 8 9.6"
-  expect estimate_text(row, 1) == estimate_text(row, 0)
-  expect readings(row, 2) == [(1.6, [4, 5])]
+  edge = "0 1.6 3.2 4.8 5.3 5.3 6.4 8 9.6"
+  expect estimate_text(edge, 1) == estimate_text(edge, 0)
+  expect readings(edge, 2) == [(1.6, [4, 5])]
 }
 
 test "a nick that only the half explains doesn't get the half chosen" {
-  row = "0 1.6 3.2 4.8 5.6 6.4 8 9.6"
+  edge = "0 1.6 3.2 4.8 5.6 6.4 8 9.6"
   range = PitchRange { ..usual, low: 0.7 }
-  expect readings(row, 0, range) == [(0.8, [])]
-  expect readings(row, 1, range) == [(1.6, [4]), (0.8, [])]
+  expect readings(edge, 0, range) == [(0.8, [])]
+  expect readings(edge, 1, range) == [(1.6, [4]), (0.8, [])]
 }
 
 test "a pitch ties with its half, with the same stray set aside" {
@@ -47,8 +47,8 @@ test "a nearer pitch doesn't tie by setting aside more" {
 }
 
 test "if no reading is sound, the estimate is the one without strays" {
-  row = each("0 1.6 2.1 3.2 4.8 6.4 7 8 9.6", "5 5.2 5.3 5.4 5.5")
-  expect estimate_text(row, 1) == estimate(ruler.parse_positions(row), 0.03, usual)
+  edge = each("0 1.6 2.1 3.2 4.8 6.4 7 8 9.6", "5 5.2 5.3 5.4 5.5")
+  expect estimate_text(edge, 1) == estimate(ruler.parse_positions(edge), 0.03, usual)
 }
 
 test "it takes four positions more than may be set aside" {

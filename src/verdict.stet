@@ -31,7 +31,9 @@ pub fn Edge.noise_limit(self) -> F64 {
 }
 
 // Whether the uncertainty is enough to explain the candidate's residuals.
-pub fn Edge.fits(self, candidate: Candidate) -> Bool { @chi_square(candidate) <= @noise_limit() }
+pub fn Edge.is_within_noise(self, candidate: Candidate) -> Bool {
+  @chi_square(candidate) <= @noise_limit()
+}
 
 // At a very fine uncertainty, rounding can outweigh the margin, so a ceiling has room for it in
 // both scores and in the search.
@@ -211,27 +213,27 @@ spec fn is_among(one: Candidate, candidates: [Candidate]) -> Bool {
   any candidate in candidates { identical(candidate, one) }
 }
 
-// The challengers are the best pitch of each rival zone, in order.
-pub fn decide(edge: Edge, best: Candidate, reach: F64, challengers: [Candidate]) -> Verdict {
+// `zone_bests` has the best pitch of each rival zone, in order.
+pub fn decide(edge: Edge, best: Candidate, reach: F64, zone_bests: [Candidate]) -> Verdict {
   // A pitch is chosen only if it has no rival.
   claim if result is :chosen(chosen) {
-    identical(chosen, best) and every other in challengers { not edge.is_rival(best, reach, other) }
+    identical(chosen, best) and every other in zone_bests { not edge.is_rival(best, reach, other) }
   }
 
   // A refusal always has a real rival to show.
   claim if result is :tied(first, rivals) {
     identical(first, best) and not rivals.is_empty() and every rival in rivals {
-      is_among(rival, challengers) and edge.is_rival(best, reach, rival)
+      is_among(rival, zone_bests) and edge.is_rival(best, reach, rival)
     }
   }
 
   // No rival is dropped.
   claim if result is :tied(_, rivals) {
-    every other in challengers {
+    every other in zone_bests {
       if edge.is_rival(best, reach, other) { rivals.has(other) }
     }
   }
 
-  rivals = challengers.filter(other => edge.is_rival(best, reach, other))
+  rivals = zone_bests.filter(other => edge.is_rival(best, reach, other))
   if rivals.is_empty() { :chosen(best) } else { :tied(best, rivals) }
 }

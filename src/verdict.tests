@@ -11,7 +11,7 @@ test "the noise limit is just above the published 99.9th percentile" {
 }
 
 test "a fit is poor from just past the noise limit" {
-  expect edge.fits(at(2.0, 29.7)) and not edge.fits(at(2.0, 29.8))
+  expect edge.is_within_noise(at(2.0, 29.7)) and not edge.is_within_noise(at(2.0, 29.8))
 }
 
 test "a pitch that the noise explains ties, however much better the best is" {

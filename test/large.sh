@@ -2,7 +2,7 @@
 # Runs the built program, $PROGRAM, on a very long edge and on the widest search that it allows.
 set -eux  # The trace shows which check failed.
 
-# Prints a row of holes 1.6 mm apart, with small errors, and with every fourth one missing.
+# Prints an edge of holes 1.6 mm apart, with small errors, and with every fourth one missing.
 holes() {
   LC_ALL=C awk -v count="$1" 'BEGIN {
     for (i = 0; i < count; i++) if (i % 4 != 2) printf "%.3f\n", i * 1.6 + 0.04 * sin(i * i)
@@ -34,7 +34,7 @@ code=0
 [ "$code" = 2 ]
 grep -q 'too much to search' err
 
-# A stamp's 40 positions can be kept in over 10,000 ways, and a long row's in millions. Three nicks
+# A stamp's 40 positions can be kept in over 10,000 ways, and a long edge's in millions. Three nicks
 # are set aside from each, and the stamp should take well under a second.
 { holes 49; echo 3.9 20.1 60.2; } > edge
 timeout 3 "$PROGRAM" edge -u 0.03 --min-pitch 1 --max-pitch 2.5 --strays 3 > out

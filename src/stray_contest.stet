@@ -1,7 +1,7 @@
-// Sets the best reading against all the others: every pitch, with as many strays or more.
+// With --strays, sets the best reading against every pitch, with as many strays or more.
 import ./contest { Contest }
 import ./gap { has_floor }
-import ./reading { Row }
+import ./reading { Input }
 import ./search { Length, PitchRange }
 import ./survey { Survey }
 
@@ -9,12 +9,12 @@ pub data Rival { pitch: Length, strays: Int }
 
 // The contest is that of the best reading's kept positions, since what's far and what's distinct go
 // by them. The best sets aside `fewest`, and a rival up to `most`.
-pub data Challenge { row: Row, contest: Contest, fewest: Int, most: Int }
+pub data StrayContest { input: Input, contest: Contest, fewest: Int, most: Int }
 
 // Whether every distinct pitch in the range is ruled out.
-pub spec fn Challenge.has_no_rival(self) -> Bool {
+pub spec fn StrayContest.has_no_rival(self) -> Bool {
   every pitch: Length {
-    if @row.range.has(pitch) {
+    if @input.range.has(pitch) {
       (if @is_far(pitch) { @is_unsound(pitch) })
         and if @contest.edge.is_distinct(@contest.best, @contest.reach, pitch) {
           @is_past_margin(pitch)
@@ -24,7 +24,7 @@ pub spec fn Challenge.has_no_rival(self) -> Bool {
 }
 
 // Whether the zone's pitches are ruled out. A far one on a nearer zone's border is left to its own.
-spec fn Challenge.is_clear(self, zone: PitchRange) -> Bool {
+spec fn StrayContest.is_clear(self, zone: PitchRange) -> Bool {
   every pitch: Length {
     if zone.has(pitch) {
       @is_past_margin(pitch)
@@ -35,32 +35,32 @@ spec fn Challenge.is_clear(self, zone: PitchRange) -> Bool {
   }
 }
 
-spec fn Challenge.is_unsound(self, pitch: Length) -> Bool {
+spec fn StrayContest.is_unsound(self, pitch: Length) -> Bool {
   every strays in @fewest..@most + 1 { @is_past_noise(pitch, strays) }
 }
 
-spec fn Challenge.is_past_noise(self, pitch: Length, strays: Int) -> Bool {
-  @row.edge_for(strays) returns _
-    and @row.edge_for(strays).noise_ceiling() returns _
-    and has_floor(@row.offsets, pitch, @row.edge_for(strays).noise_ceiling(), strays)
+spec fn StrayContest.is_past_noise(self, pitch: Length, strays: Int) -> Bool {
+  @input.edge_for(strays) returns _
+    and @input.edge_for(strays).noise_ceiling() returns _
+    and has_floor(@input.offsets, pitch, @input.edge_for(strays).noise_ceiling(), strays)
 }
 
-spec fn Challenge.is_past_margin(self, pitch: Length) -> Bool {
-  has_floor(@row.offsets, pitch, @margin_ceiling(), @fewest)
+spec fn StrayContest.is_past_margin(self, pitch: Length) -> Bool {
+  has_floor(@input.offsets, pitch, @margin_ceiling(), @fewest)
 }
 
-fn Challenge.is_far(self, pitch: Length) -> Bool { @contest.edge.is_far(@contest.best, pitch) }
+fn StrayContest.is_far(self, pitch: Length) -> Bool { @contest.edge.is_far(@contest.best, pitch) }
 
-fn Challenge.margin_ceiling(self) -> F64 { @row.edge_for(@fewest).near_ceiling(@contest.best) }
+fn StrayContest.margin_ceiling(self) -> F64 { @input.edge_for(@fewest).near_ceiling(@contest.best) }
 
 // Returns each zone's rival, widest first.
-pub fn Challenge.rivals(self, surveys: [Survey]) -> List<Rival> {
-  proved require 0 <= @fewest <= @most and @row.has_surveys(surveys, @most)
+pub fn StrayContest.rivals(self, surveys: [Survey]) -> List<Rival> {
+  proved require 0 <= @fewest <= @most and @input.has_surveys(surveys, @most)
 
-  claim every rival in result { @row.range.has(rival.pitch) }
+  claim every rival in result { @input.range.has(rival.pitch) }
   claim if result.is_empty() { @has_no_rival() }
 
-  zones = @contest.edge.rival_zones(@contest.best, @contest.reach, @row.range)
+  zones = @contest.edge.rival_zones(@contest.best, @contest.reach, @input.range)
   var rivals = List<Rival>()
   for at, zone in zones {
     invariant if rivals.is_empty() {
@@ -74,8 +74,8 @@ pub fn Challenge.rivals(self, surveys: [Survey]) -> List<Rival> {
 }
 
 // Takes the zone's best reading, at the fewest strays that let any fit, if that's a rival.
-fn Challenge.rival_in(self, zone: PitchRange, surveys: [Survey]) -> Rival? {
-  proved require 0 <= @fewest <= @most and @row.has_surveys(surveys, @most)
+fn StrayContest.rival_in(self, zone: PitchRange, surveys: [Survey]) -> Rival? {
+  proved require 0 <= @fewest <= @most and @input.has_surveys(surveys, @most)
 
   claim if result is some(rival) { zone.has(rival.pitch) }
   claim if result is none { @is_clear(zone) }
@@ -92,7 +92,7 @@ fn Challenge.rival_in(self, zone: PitchRange, surveys: [Survey]) -> Rival? {
     }
 
     // The margin only counts for a reading that sets aside as many as the best.
-    edge = @row.edge_for(strays)
+    edge = @input.edge_for(strays)
     ceiling = if strays == @fewest { edge.far_ceiling(@contest.best) } else { edge.noise_ceiling() }
     found = surveys[strays].best_in(zone, ceiling)
     if found.squares >= ceiling { continue }
