@@ -1,12 +1,9 @@
 // Tries badly damaged edges, at every scale and uncertainty that's allowed. Their errors are
 // normal, so about a third are larger than the uncertainty.
-import math
 import random
-import ./estimate { Estimate, Fit, estimate }
-import ./ruler { Position }
+import ./estimate { Fit }
+import ./helpers { Trial, are_within_noise, best_fit, found_fits }
 import ./search { Length, PitchRange }
-import ./shown { shown_fits }
-import ./verdict { Edge }
 
 type Damage = scattered | every_second | every_third | long_tear | all_but_the_ends
 
@@ -42,27 +39,10 @@ fn Sample.points(self) -> List<F64> {
 
 fn Sample.span(self) -> F64 { search.span(@points()) }
 
-fn Sample.positions(self) -> List<Position> {
-  ruler.parse_positions(@points().map(point => point.to_fixed(20)).join(" "))
-}
-
-fn Sample.range(self, low: F64, high: F64) -> PitchRange {
-  PitchRange { low: low * @pitch, high: high * @pitch }
-}
-
-fn Sample.estimate(self, low: F64, high: F64) -> Estimate {
-  estimate(@positions(), @uncertainty, @range(low, high))
-}
-
-fn Sample.shown(self, low: F64, high: F64) -> List<Fit> {
-  shown_fits(@positions(), @uncertainty, @range(low, high))
-}
-
-// Whether the errors are ones that the uncertainty explains, as they are on nearly every edge.
-fn Sample.is_within_noise(self) -> Bool {
-  mean = math.sum(@errors) / F64(@errors.size)
-  chi_square = math.sum_of(@errors, error => ((error - mean) / @uncertainty).powi(2))
-  chi_square <= Edge.of(@points(), @uncertainty).noise_limit()
+// The range is from `low` to `high` times the true pitch.
+fn Sample.trial(self, low: F64, high: F64) -> Trial {
+  text = @points().map(point => point.to_fixed(20)).join(" ")
+  Trial(text, @uncertainty, low * @pitch, high * @pitch)
 }
 
 // Returns how many more holes `pitch` puts along the edge than the fit does.
@@ -72,14 +52,14 @@ fn Sample.holes_lost(self, fit: Fit, pitch: F64) -> F64 { @span() / pitch - @spa
 fn check_true_pitch_is_found(seed: u32, damage: Damage) {
   var rng = random.new(seed)
   sample = Sample.random(edit rng, damage)
-  if not sample.is_within_noise() { return }
+  if not are_within_noise(sample.errors, sample.uncertainty) { return }
 
-  match sample.estimate(1.0 - 0.45 * rng.float(), 1.0 + 2.5 * rng.float().powi(3)) {
+  found = sample.trial(1.0 - 0.45 * rng.float(), 1.0 + 2.5 * rng.float().powi(3)).estimate()
+  match found {
     :chosen(fit) => expect sample.holes_lost(fit, sample.pitch).abs() < 0.5 and fit.is_within_noise
-    :tied(best, rivals) => expect (rivals + [best]).any(fit => {
+    else => expect found_fits(found).any(fit => {
       sample.holes_lost(fit, sample.pitch).abs() <= 1.000001 and fit.is_within_noise
     })
-    :unusable(problem) => panic("the edge was refused: {problem.message}")
   }
 }
 
@@ -101,7 +81,7 @@ test "damage neither stretches nor shrinks the pitches that are chosen" {
     // The range has to leave out the pitches that fit exactly as well: 3/4 of the true one if every
     // third hole is left, and the next count of holes if only the ends are.
     leeway = if damage is :all_but_the_ends { 0.02 } else { 0.2 }
-    :chosen(fit) = sample.estimate(1.0 - leeway, 1.0 + leeway) else continue
+    :chosen(fit) = sample.trial(1.0 - leeway, 1.0 + leeway).estimate() else continue
     chosen += 1
     deviations += (fit.pitch - sample.pitch) / fit.pitch_error(sample.uncertainty)
     if sample.holes_lost(fit, sample.pitch).abs() >= 0.5 { misses += 1 }
@@ -121,7 +101,7 @@ test "a pitch and its half are both shown, however well they fit" (seed: u32, da
     errors: drawn.places.map(_ => drawn.pitch * 0.01 * rng.float()),
   }
 
-  fits = sample.shown(0.49, 1.01)
+  fits = sample.trial(0.49, 1.01).shown()
   is_shown_twice = fits.any(whole => fits.any(half => {
     half.pitch.is_near(whole.pitch / 2.0, sample.pitch * 1e-7)
   }))
@@ -139,25 +119,17 @@ fn Sample.with_stray(edit rng: random.Rng) -> Sample {
   Sample { ..drawn, uncertainty, errors }
 }
 
-fn Estimate.least_chi_square(self) -> F64 {
-  match self {
-    :chosen(fit) => fit.chi_square
-    :tied(best, _) => best.chi_square
-    :unusable(problem) => panic("the edge was refused: {problem.message}")
-  }
-}
-
 // This knows nothing of counts of holes. It asks again, with the chosen pitch out of the range.
 test "no pitch far outside a chosen pitch's ± fits as well as it does" (seed: u32) {
   var rng = random.new(seed)
   for _ in 0..20 {
     sample = Sample.with_stray(edit rng)
-    :chosen(fit) = sample.estimate(0.8, 1.2) else continue
+    :chosen(fit) = sample.trial(0.8, 1.2).estimate() else continue
     reach = 6.001 * fit.pitch_error(sample.uncertainty)
     (below, above) = ((fit.pitch - reach) / sample.pitch, (fit.pitch + reach) / sample.pitch)
     for (low, high) in [(0.8, below), (above, 1.2)] {
       if low <= high {
-        expect sample.estimate(low, high).least_chi_square() >= fit.chi_square + 9.0
+        expect best_fit(sample.trial(low, high).estimate()).chi_square >= fit.chi_square + 9.0
       }
     }
   }
@@ -168,5 +140,6 @@ test "a pitch doesn't tie with itself, however fine the uncertainty" (seed: u32,
   var rng = random.new(seed)
   drawn = Sample.random(edit rng, damage)
   errors = drawn.places.map(_ => drawn.pitch * 0.01 * rng.float())
-  expect Sample { ..drawn, uncertainty: 0.000001, errors }.estimate(0.99, 1.01) is :chosen(_)
+  expect Sample { ..drawn, uncertainty: 0.000001, errors }.trial(0.99, 1.01).estimate()
+    is :chosen(_)
 }

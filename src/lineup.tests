@@ -1,12 +1,8 @@
-import ./ruler
-import ./search { PitchRange }
-import ./shown { shown_fits }
-import ./strays { Allowance }
+import ./helpers { Trial }
 
 // Half a hole along this edge is about 0.06 mm of pitch.
 fn input_at(uncertainty: Length) -> Input {
-  positions = ruler.parse_positions("0 1.6 3.2 4.8 6.4 20.8")
-  Input.of(positions, uncertainty, PitchRange { low: 0.5, high: 4.0 })
+  Trial("0 1.6 3.2 4.8 6.4 20.8", uncertainty, 0.5, 4.0).input()
 }
 
 fn Input.kept_pitches(self, pitches: [Length]) -> List<F64> {
@@ -34,25 +30,14 @@ test "a rival that's left out stands for no other" {
   expect input_at(1.0).kept_pitches([1.6, 1.64, 1.68]) == [1.6, 1.68]
 }
 
-fn pitches(
-  text: Str,
-  uncertainty: Length,
-  low: Length,
-  high: Length,
-  most: Allowance,
-) -> List<F64> {
-  fits = shown_fits(ruler.parse_positions(text), uncertainty, PitchRange { low, high }, most)
-  fits.map(fit => fit.pitch.round_to(4))
-}
-
 test "a rival that's exactly half a hole from a row is listed" {
   // The first two put 3 and 3.5 holes along the edge.
-  expect pitches("0 1.2 3.6 3.6 4.8 4.8", 0.2, 0.8, 2.0, 2) == [1.6, 1.3714, 1.2, 0.9197]
-  expect pitches("2 2 2 10 20.6", 0.1, 1.2, 2.4, 1).last_items(2) == [1.24, 1.2]
+  expect Trial("0 1.2 3.6 3.6 4.8 4.8", 0.2, 0.8, 2.0, 2).pitches(4) == [1.6, 1.3714, 1.2, 0.9197]
+  expect Trial("2 2 2 10 20.6", 0.1, 1.2, 2.4, 1).pitches(4).last_items(2) == [1.24, 1.2]
 }
 
 test "a rival that keeps only one hole isn't moved" {
-  input = Input.of(ruler.parse_positions("5 5.01 5.02 5.03 5.7"), 0.03, input_at(0.03).range)
+  input = Trial("5 5.01 5.02 5.03 5.7", low: 0.5, high: 4.0).input()
   start = input.fit_at(2.0, 1)
   expect refitted(input, start) == start
 }

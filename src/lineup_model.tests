@@ -3,10 +3,9 @@
 // compares every pair of rows.
 import random
 import ./estimate { Fit }
-import ./model { position }
+import ./helpers { Trial, position }
 import ./search { Length, PitchRange }
-import ./shown { shown_fits }
-import ./strays { Allowance, estimate_with_strays }
+import ./strays { Allowance }
 
 data Case { micrometers: List<Int>, uncertainty: Length, range: PitchRange, most: Allowance }
 
@@ -115,9 +114,14 @@ data Outcome { moved: Int = 0, stayed: Int = 0, left_out: Int = 0 }
 
 // Expects the rows to be the ones that are owed.
 fn Case.check(self) -> Outcome {
-  positions = @micrometers.map(position)
-  :tied(first, others) = estimate_with_strays(positions, @uncertainty, @range, @most)
-    else return Outcome {}
+  trial = Trial {
+    positions: @micrometers.map(position),
+    uncertainty: @uncertainty,
+    range: @range,
+    most: @most,
+  }
+
+  :tied(first, others) = trial.estimate() else return Outcome {}
   best = @reading(first)
   var outcome = Outcome {}, rivals = List<Reading>()
   for found in others.map(fit => @reading(fit)) {
@@ -133,7 +137,7 @@ fn Case.check(self) -> Outcome {
     }
   }
 
-  rows = shown_fits(positions, @uncertainty, @range, @most).map(fit => @reading(fit))
+  rows = trial.shown().map(fit => @reading(fit))
 
   expect rows.size >= 2 and rows.has(best)
   expect rows.all(row => row == best or rivals.any(rival => rival.matches(row)))

@@ -1,13 +1,9 @@
 // Compares the estimate with a brute-force model, which tries every way to number the holes. It's
 // written from README.md, and has to stay apart from the code: it has no circle, scan or floor.
 import random
-import ./estimate { Estimate, Fit, estimate }
-import ./ruler { Position }
+import ./estimate { Fit, estimate }
+import ./helpers { best_fit, found_fits, position, usual }
 import ./search { PitchRange }
-
-const usual = PitchRange { low: 1.2, high: 2.2 }
-
-pub fn position(micrometers: Int) -> Position { i128(micrometers) * 100_000_000_000_000_000 }
 
 // Returns the least sum of squared residuals at any pitch in the range, for any numbering of the
 // points that begins with `places`.
@@ -46,15 +42,14 @@ test "no way of numbering the holes fits better than the best that's shown" {
   for _ in 0..300 {
     scatter = List.filled_by(5, _ => rng.below(12_000)).sorted()
     points = scatter.map(at => F64(at) / 1000.0)
-    found = match estimate(scatter.map(position), 1.0, usual) {
-      :chosen(fit) => fit.chi_square
-      :tied(best, _) => best.chi_square
+    found = estimate(scatter.map(position), 1.0, usual)
+    least = match found {
       // This refusal is right only if calling them all one hole is the best numbering.
       :unusable(:one_hole) => line_squares(points, [0, 0, 0, 0, 0], usual)
-      :unusable(problem) => panic("the edge was refused: {problem.message}")
+      else => best_fit(found).chi_square
     }
 
-    expect found.is_near(least_squares(points, [0], usual), 1e-9)
+    expect least.is_near(least_squares(points, [0], usual), 1e-9)
   }
 }
 
@@ -128,11 +123,7 @@ fn Case.near_rival(self, uncertainty: F64, best: Fit, side: F64) -> F64? {
 }
 
 fn Case.found(self, uncertainty: F64) -> List<Fit> {
-  match estimate(@micrometers.map(position), uncertainty, @range) {
-    :chosen(fit) => [fit]
-    :tied(best, rivals) => (rivals + [best]).sorted_by(fit => -fit.pitch)
-    :unusable(problem) => panic("the edge was refused: {problem.message}")
-  }
+  found_fits(estimate(@micrometers.map(position), uncertainty, @range))
 }
 
 // Whether `fits` has `best`, and the best of each zone that ties with it, and nothing else.

@@ -1,11 +1,9 @@
-fn input_of(text: Str) -> Input {
-  Input.of(ruler.parse_positions(text), 0.03, PitchRange { low: 1.2, high: 2.2 })
-}
+import ./helpers { Trial }
 
 fn Input.finding(self, strays: Int) -> Finding { @best_in(@surveys(strays)[strays]) }
 
 test "a nick is set aside, and the fit is that of the other positions" {
-  input = input_of("10.02 11.58 13.21 16.43 17.98 20.31 22.81 24.38 26.01")
+  input = Trial("10.02 11.58 13.21 16.43 17.98 20.31 22.81 24.38 26.01").input()
   expect input.finding(0) is :unsound
   :sound(best) = input.finding(1) else panic("nothing fits")
   deleted = ruler.parse_positions("10.02 11.58 13.21 16.43 17.98 22.81 24.38 26.01")
@@ -13,7 +11,7 @@ test "a nick is set aside, and the fit is that of the other positions" {
 }
 
 test "a stray's residual is from the nearest ideal hole, even before the first" {
-  input = input_of("-2.1 0 1.6 3.2 3.9 4.8 6.4")
+  input = Trial("-2.1 0 1.6 3.2 3.9 4.8 6.4").input()
   :sound(best) = input.finding(2) else panic("nothing fits")
   strays = input.marked(best.fit, best.aside).strays
   expect strays.map(stray => (stray.index, stray.residual.round_to(9))) == [(0, -0.5), (4, 0.7)]
@@ -21,10 +19,10 @@ test "a stray's residual is from the nearest ideal hole, even before the first" 
 
 test "a reading has the noise limit of its kept positions" {
   // Their chi-square is 15.0. The limit is 14.1 for four positions, and 16.5 for five.
-  expect input_of("0.058 1.542 2.4 3.142 4.858").finding(1) is :unsound
-  expect input_of("0.056 1.544 2.4 3.144 4.856").finding(1) is :sound(_)
+  expect Trial("0.058 1.542 2.4 3.142 4.858").input().finding(1) is :unsound
+  expect Trial("0.056 1.544 2.4 3.144 4.856").input().finding(1) is :sound(_)
 }
 
 test "kept positions that are all one hole give no pitch" {
-  expect input_of("5 5.01 5.02 5.03 5.6").finding(1) is :one_hole
+  expect Trial("5 5.01 5.02 5.03 5.6").input().finding(1) is :one_hole
 }

@@ -1,29 +1,8 @@
 import random
-import ./lineup
-import ./reading { Input }
-import ./strays { estimate_with_strays }
-
-// Reports on the positions, for pitches from `low` to `high`.
-fn report_on(
-  text: Str,
-  uncertainty: Length = 0.03,
-  low: Length = 1.2,
-  high: Length = 2.2,
-  most: Allowance = 0,
-) -> Text {
-  positions = ruler.parse_positions(text)
-  range = PitchRange { low, high }
-  report = Report(positions, uncertainty, range, most)
-  match estimate_with_strays(positions, uncertainty, range, most) {
-    :chosen(fit) => report.chosen(fit)
-    :tied(best, rivals) =>
-      report.tied(lineup.rows(Input.of(positions, uncertainty, range), best, rivals))
-    :unusable(problem) => panic("the edge was refused: {problem.message}")
-  }
-}
+import ./helpers { Trial }
 
 test "a chosen pitch is shown with each position's residual, in order along the edge" {
-  expect report_on("16.42 10 14.78 11.63") == """
+  expect Trial("16.42 10 14.78 11.63").report() == """
     Pitch         1.5990 ± 0.0095 mm
     Gauge         12.508 ± 0.075 holes in 2 cm
     Holes         4 measured, 1 missing
@@ -40,7 +19,7 @@ test "a chosen pitch is shown with each position's residual, in order along the 
 }
 
 test "a tie shows both pitches and both sets of residuals" {
-  expect report_on("0 1.6 4.8", low: 0.7) == """
+  expect Trial("0 1.6 4.8", low: 0.7).report() == """
     No pitch chosen: 2 pitches can't be told apart at this uncertainty.
 
     Pitch (mm)   Gauge  Missing  RMS residual  Chi-square
@@ -57,14 +36,14 @@ test "a tie shows both pitches and both sets of residuals" {
 }
 
 test "a tie of many lists them all, with residuals for the widest four" {
-  text = report_on("0 2 4 6", uncertainty: 0.01, low: 0.39)
+  text = Trial("0 2 4 6", uncertainty: 0.01, low: 0.39).report()
   expect text.contains("5 pitches") and text.contains("0.4000  50.000")
   expect text.contains("Residuals at 2.0000, 1.0000, 0.6667, 0.5000 mm,")
   expect text.lines().all(line => line.size <= 80)
 }
 
 test "a long tie leaves no pitch out" {
-  text = report_on("0 2 4 6", uncertainty: 0.001, low: 0.099)
+  text = Trial("0 2 4 6", uncertainty: 0.001, low: 0.099).report()
   expect text.contains("20 pitches")
   for parts in 1..=20 {
     expect text.contains("\n   {(2.0 / F64(parts)).to_fixed(5)}  ")
@@ -73,7 +52,7 @@ test "a long tie leaves no pitch out" {
 
 test "each tied pitch has its own figures, and one that fits is enough to need no warning" {
   // The noise limit is 14.1, so the wider pitch ties by the margin alone.
-  text = report_on("0 1.636 32 33.636", uncertainty: 0.012)
+  text = Trial("0 1.636 32 33.636", uncertainty: 0.012).report()
   expect text.contains("1.6841  11.876       17        0.0241        16.1\n")
   expect text.contains("1.6001  12.499       18        0.0180         9.0\n")
   expect not text.contains("Warning")
@@ -81,27 +60,29 @@ test "each tied pitch has its own figures, and one that fits is enough to need n
 
 test "a poor fit gets a warning, whether or not it's tied" {
   stray = "0 1.6 3.2 4.9 6.4 8 9.6"
-  expect report_on(stray, uncertainty: 0.01).contains("Warning: poor fit")
-  tie = report_on(stray, uncertainty: 0.01, low: 0.7)
+  expect Trial(stray, uncertainty: 0.01).report().contains("Warning: poor fit")
+  tie = Trial(stray, uncertainty: 0.01, low: 0.7).report()
   expect tie.contains("No pitch chosen") and tie.contains("Warning: poor fit")
 }
 
 test "a pitch at an end of the range gets a warning" {
-  expect report_on(each("0 1.19 2.38 3.57", "0 2.21 4.42 6.63")).contains("at an end of the range")
+  expect Trial(each("0 1.19 2.38 3.57", "0 2.21 4.42 6.63"))
+    .report()
+    .contains("at an end of the range")
 }
 
 test "finer measurements get more decimal places" {
   (uncertainty, pitch) = each((0.01, "1.6000 ±"), (0.009, "1.60000 ±"), (0.000001, "1.60000000 ±"))
-  expect report_on("0 1.6 3.2", uncertainty).contains(pitch)
+  expect Trial("0 1.6 3.2", uncertainty).report().contains(pitch)
 }
 
 test "a tiny error isn't shown as zero" {
-  text = report_on(List.filled_by(300, place => "{2 * place}").join(" "))
+  text = Trial(List.filled_by(300, place => "{2 * place}").join(" ")).report()
   expect text.contains("2.0000 ± 0.0001 mm") and text.contains("10.000 ± 0.001 holes")
 }
 
 test "an error that's exact in the printed places isn't rounded up" {
-  expect report_on("0 0 1.6 1.6", 0.07, 1.4, 1.8) == """
+  expect Trial("0 0 1.6 1.6", 0.07, 1.4, 1.8).report() == """
     Pitch         1.6000 ± 0.0700 mm
     Gauge         12.500 ± 0.547 holes in 2 cm
     Holes         2 measured, 0 missing
@@ -137,7 +118,7 @@ test "each ± is the least that can be printed without understating the error" (
     four = [-noise, noise, F64(gap) * pitch - noise, F64(gap) * pitch + noise]
     edge = four.map(at => "{at.to_fixed(3)} ").join("").repeat(n * n)
     (low, high) = (pitch * (0.99 - 0.1 * rng.float()), pitch * (1.01 + 0.1 * rng.float()))
-    text = report_on(edge, F64(picometers) / 1e9, low, high)
+    text = Trial(edge, F64(picometers) / 1e9, low, high).report()
 
     pitch_error = least_above(picometers, 1_000_000_000 * n * gap, 4)
     gauge_error = least_above(20 * picometers, 100_000 * n * gap * hundredths * hundredths, 3)
@@ -146,16 +127,18 @@ test "each ± is the least that can be printed without understating the error" (
 }
 
 test "a position is shown as it was measured, however far away the ruler's zero is" {
-  text = report_on("999999999990.1 999999999991.7003 999999999993.3001")
+  text = Trial("999999999990.1 999999999991.7003 999999999993.3001").report()
   expect text.contains("\n999999999990.1000 ") and text.contains("\n999999999993.3001 ")
 }
 
 test "a hole that was measured twice is counted once" {
-  expect report_on("0 1.6 4.8 0.02 1.61 4.79").contains("Holes         3 measured, 1 missing\n")
+  expect Trial("0 1.6 4.8 0.02 1.61 4.79")
+    .report()
+    .contains("Holes         3 measured, 1 missing\n")
 }
 
 test "a last hole that's alone beyond a tear gets a warning" {
-  expect report_on("0 1.6 3.2 4.8 22.9") == """
+  expect Trial("0 1.6 3.2 4.8 22.9").report() == """
     Pitch         1.6385 ± 0.0027 mm
     Gauge         12.207 ± 0.020 holes in 2 cm
     Holes         5 measured, 10 missing
@@ -176,7 +159,7 @@ test "a last hole that's alone beyond a tear gets a warning" {
 }
 
 test "a first hole may be lone, even if it was measured twice" {
-  expect report_on("17.61 3.19 14.38 3.22 16.02 19.2") == """
+  expect Trial("17.61 3.19 14.38 3.22 16.02 19.2").report() == """
     Pitch         1.6000 ± 0.0030 mm
     Gauge         12.500 ± 0.024 holes in 2 cm
     Holes         5 measured, 6 missing
@@ -198,7 +181,7 @@ test "a first hole may be lone, even if it was measured twice" {
 }
 
 test "a gap of just half the edge leaves no hole lone" {
-  expect report_on("0 1.61 3.19 4.8 9.61") == """
+  expect Trial("0 1.61 3.19 4.8 9.61").report() == """
     Pitch         1.6012 ± 0.0066 mm
     Gauge         12.490 ± 0.051 holes in 2 cm
     Holes         5 measured, 2 missing
@@ -216,7 +199,7 @@ test "a gap of just half the edge leaves no hole lone" {
 }
 
 test "the warning of a lone hole comes after the others" {
-  expect report_on("0 1.6 3.2 4.8 11.2", low: 1.5, high: 1.57) == """
+  expect Trial("0 1.6 3.2 4.8 11.2", low: 1.5, high: 1.57).report() == """
     Pitch         1.5700 ± 0.0056 mm
     Gauge         12.739 ± 0.046 holes in 2 cm
     Holes         5 measured, 3 missing
@@ -242,7 +225,7 @@ test "the warning of a lone hole comes after the others" {
 }
 
 test "neither of two holes is lone" {
-  expect report_on("0 4.8", low: 1.5, high: 1.7) == """
+  expect Trial("0 4.8", low: 1.5, high: 1.7).report() == """
     Pitch         1.6000 ± 0.0142 mm
     Gauge         12.500 ± 0.111 holes in 2 cm
     Holes         2 measured, 2 missing
@@ -257,7 +240,7 @@ test "neither of two holes is lone" {
 }
 
 test "a long tie shows the lowest chi-square's residuals in place of the fourth's" {
-  expect report_on("0 1.6 32 33.6", uncertainty: 0.12, low: 1.4) == """
+  expect Trial("0 1.6 32 33.6", uncertainty: 0.12, low: 1.4).report() == """
     No pitch chosen: 8 pitches can't be told apart at this uncertainty.
 
     Pitch (mm)   Gauge  Missing  RMS residual  Chi-square
@@ -281,7 +264,7 @@ test "a long tie shows the lowest chi-square's residuals in place of the fourth'
 }
 
 test "of chi-squares that print the same, the widest pitch's counts as the lowest" {
-  expect report_on("0 1.61 3.19 4.8 12.8", uncertainty: 0.005, low: 0.3) == """
+  expect Trial("0 1.61 3.19 4.8 12.8", uncertainty: 0.005, low: 0.3).report() == """
     No pitch chosen: 5 pitches can't be told apart at this uncertainty.
 
     Pitch (mm)    Gauge  Missing  RMS residual  Chi-square
@@ -308,11 +291,11 @@ test "the lowest chi-square's residuals are shown once, whichever row it's in" {
     (1.9, "1.8814, 1.7772, 1.6840, 1.6000"),
     (2.2, "1.9984, 1.8814, 1.7772, 1.6000"),
   )
-  expect report_on("0 1.6 32 33.6", 0.12, 1.4, high).contains("Residuals at {pitches} mm,")
+  expect Trial("0 1.6 32 33.6", 0.12, 1.4, high).report().contains("Residuals at {pitches} mm,")
 }
 
 test "a nick is set aside, and shown as a stray" {
-  expect report_on("10.02 11.58 13.21 16.43 17.98 20.31 22.81 24.38 26.01", most: 1) == """
+  expect Trial("10.02 11.58 13.21 16.43 17.98 20.31 22.81 24.38 26.01", most: 1).report() == """
     Pitch         1.5992 ± 0.0030 mm
     Gauge         12.506 ± 0.024 holes in 2 cm
     Holes         8 measured, 3 missing
@@ -336,7 +319,7 @@ test "a nick is set aside, and shown as a stray" {
 
 test "holes are numbered from the first kept position" {
   edge = "7.88 5.01 4.43 6.42 10.73 9.27 13.59 12.71 14.98 17.87 16.44 19.27 22.16"
-  expect report_on(edge, most: 3) == """
+  expect Trial(edge, most: 3).report() == """
     Pitch         1.4286 ± 0.0025 mm
     Gauge         14.000 ± 0.024 holes in 2 cm
     Holes         11 measured, 2 missing
@@ -363,7 +346,7 @@ test "holes are numbered from the first kept position" {
 }
 
 test "the count of strays is shown even if it's 0" {
-  expect report_on("10.02 11.58 13.21 16.43 17.98 22.81 24.38 26.01", most: 2) == """
+  expect Trial("10.02 11.58 13.21 16.43 17.98 22.81 24.38 26.01", most: 2).report() == """
     Pitch         1.5992 ± 0.0030 mm
     Gauge         12.506 ± 0.024 holes in 2 cm
     Holes         8 measured, 3 missing
@@ -385,7 +368,7 @@ test "the count of strays is shown even if it's 0" {
 }
 
 test "a tie counts each pitch's strays" {
-  expect report_on("0.02 1.58 3.21 4.79 5.63 6.41 8.02 9.59", low: 0.7, most: 1) == """
+  expect Trial("0.02 1.58 3.21 4.79 5.63 6.41 8.02 9.59", low: 0.7, most: 1).report() == """
     No pitch chosen: 2 pitches can't be told apart at this uncertainty.
 
     Pitch (mm)   Gauge  Missing  Strays  RMS residual  Chi-square
@@ -407,7 +390,7 @@ test "a tie counts each pitch's strays" {
 }
 
 test "in a tie, each pitch marks its own strays" {
-  expect report_on("0.97 2.62 7.37 12.19 15.81 17.02", most: 1) == """
+  expect Trial("0.97 2.62 7.37 12.19 15.81 17.02", most: 1).report() == """
     No pitch chosen: 2 pitches can't be told apart at this uncertainty.
 
     Pitch (mm)   Gauge  Missing  Strays  RMS residual  Chi-square
@@ -428,7 +411,7 @@ test "in a tie, each pitch marks its own strays" {
 
 test "a lone hole goes by the kept positions" {
   edge = "0.01 1.58 3.22 4.81 6.39 11.83 17.6 18.22"
-  expect report_on(edge, low: 1.5, high: 1.7, most: 2) == """
+  expect Trial(edge, low: 1.5, high: 1.7, most: 2).report() == """
     Pitch         1.5997 ± 0.0035 mm
     Gauge         12.503 ± 0.027 holes in 2 cm
     Holes         6 measured, 6 missing
@@ -453,7 +436,7 @@ test "a lone hole goes by the kept positions" {
 }
 
 test "a poor fit says that setting aside wouldn't help" {
-  expect report_on("0.02 1.58 2.13 3.21 4.79 6.41 7.02 8.02 9.59", most: 1) == """
+  expect Trial("0.02 1.58 2.13 3.21 4.79 6.41 7.02 8.02 9.59", most: 1).report() == """
     Pitch         1.5903 ± 0.0053 mm
     Gauge         12.576 ± 0.042 holes in 2 cm
     Holes         7 measured, 0 missing
@@ -480,14 +463,14 @@ test "a poor fit says that setting aside wouldn't help" {
 
 test "a tie in which no reading is sound only gains the warning's last line" {
   edge = "0.03 1.56 3.21 4.85 6.38 7.94 9.62 11.25"
-  (plain, end) = (report_on(edge, 0.003, low: 0.7), "a wider range of pitches.\n")
+  (plain, end) = (Trial(edge, 0.003, low: 0.7).report(), "a wider range of pitches.\n")
   expect plain.starts_with("No pitch chosen") and plain.contains(end)
-  expect report_on(edge, 0.003, low: 0.7, most: 2)
+  expect Trial(edge, 0.003, low: 0.7, most: 2).report()
     == plain.replace(end, "{end}Setting aside up to 2 wouldn't make it fit.\n")
 }
 
 test "a stamp that's coarser than the range gets a warning of its own pitch" {
-  expect report_on("0 2.86 5.71 8.57 11.43 14.29 17.14 20") == """
+  expect Trial("0 2.86 5.71 8.57 11.43 14.29 17.14 20").report() == """
     Pitch         1.4286 ± 0.0024 mm
     Gauge         14.000 ± 0.023 holes in 2 cm
     Holes         8 measured, 7 missing
@@ -511,7 +494,7 @@ test "a stamp that's coarser than the range gets a warning of its own pitch" {
 }
 
 test "the warning of a wider pitch comes before that of a lone hole" {
-  expect report_on("0 4.81 9.58 28.81", low: 1.5, high: 1.7) == """
+  expect Trial("0 4.81 9.58 28.81", low: 1.5, high: 1.7).report() == """
     Pitch         1.6005 ± 0.0022 mm
     Gauge         12.496 ± 0.018 holes in 2 cm
     Holes         4 measured, 15 missing
@@ -534,7 +517,7 @@ test "the warning of a wider pitch comes before that of a lone hole" {
 }
 
 test "the warning of a wider pitch follows those of a poor fit and of an end of the range" {
-  expect report_on("0 3.2 6.4 9.6", 0.003, low: 1.5, high: 1.59).contains("""
+  expect Trial("0 3.2 6.4 9.6", 0.003, low: 1.5, high: 1.59).report().contains("""
     Look for a stray position, or try a wider range of pitches.
 
     Warning: this pitch is at an end of the range. A better one may lie outside.
@@ -547,7 +530,7 @@ test "the warning of a wider pitch follows those of a poor fit and of an end of 
 }
 
 test "a pitch at an end of the range is listed once" {
-  expect report_on("0.05 1.95 3.9", 0.1, low: 0.7) == """
+  expect Trial("0.05 1.95 3.9", 0.1, low: 0.7).report() == """
     No pitch chosen: 3 pitches can't be told apart at this uncertainty.
 
     Pitch (mm)   Gauge  Missing  RMS residual  Chi-square
@@ -566,7 +549,7 @@ test "a pitch at an end of the range is listed once" {
 
 test "with strays, one pitch measured a little differently is listed once" {
   edge = "1.61 3.17 9.58 14.42 16.00 17.59 19.21 22.40"
-  expect report_on(edge, 0.02, 1.0, 4.0, most: 3) == """
+  expect Trial(edge, 0.02, 1.0, 4.0, most: 3).report() == """
     No pitch chosen: 3 pitches can't be told apart at this uncertainty.
 
     Pitch (mm)   Gauge  Missing  Strays  RMS residual  Chi-square
@@ -601,11 +584,11 @@ test "a dip that lies across the border of two zones is listed once" {
     ("1.0 3.6 7.3 9.1 11.0 14.7 16.2 18.0 20.3 21.7 23.7", 0.15, 1.2, 2.2, 0, "1.7786"),
     ("1.4 3.3 4.7 6.3 7.7 9.2 10.7 13.7 15.3 17.0 19.0", 0.15, 1.0, 2.0, 0, "1.0448"),
   )
-  expect report_on(edge, uncertainty, low, high, most).count("\n    {pitch}  ") == 1
+  expect Trial(edge, uncertainty, low, high, most).report().count("\n    {pitch}  ") == 1
 }
 
 test "a rival is shown at the pitch that best fits its own holes" {
-  expect report_on("0 1.6 3.2 4.8 22.9", most: 1) == """
+  expect Trial("0 1.6 3.2 4.8 22.9", most: 1).report() == """
     No pitch chosen: 2 pitches can't be told apart at this uncertainty.
 
     Pitch (mm)   Gauge  Missing  Strays  RMS residual  Chi-square
@@ -624,7 +607,7 @@ test "a rival is shown at the pitch that best fits its own holes" {
 }
 
 test "a rival stays where it was found if its holes fit the best pitch best" {
-  expect report_on("0 1.6 3.2 4.8 22.4", 0.04, most: 1) == """
+  expect Trial("0 1.6 3.2 4.8 22.4", 0.04, most: 1).report() == """
     No pitch chosen: 3 pitches can't be told apart at this uncertainty.
 
     Pitch (mm)   Gauge  Missing  Strays  RMS residual  Chi-square
@@ -644,7 +627,7 @@ test "a rival stays where it was found if its holes fit the best pitch best" {
 }
 
 test "a pitch that's held at an end of the range has the figures that it gets there" {
-  expect report_on("0.01 1.19 2.39 3.58 5.96") == """
+  expect Trial("0.01 1.19 2.39 3.58 5.96").report() == """
     Pitch         1.2000 ± 0.0078 mm
     Gauge         16.667 ± 0.109 holes in 2 cm
     Holes         5 measured, 1 missing
@@ -664,7 +647,7 @@ test "a pitch that's held at an end of the range has the figures that it gets th
 }
 
 test "the side of the best pitch's own dip ties from half a hole on" {
-  expect report_on("0 1.6 3.2 4.8", 0.17) == """
+  expect Trial("0 1.6 3.2 4.8", 0.17).report() == """
     No pitch chosen: 2 pitches can't be told apart at this uncertainty.
 
     Pitch (mm)   Gauge  Missing  RMS residual  Chi-square
@@ -682,7 +665,7 @@ test "the side of the best pitch's own dip ties from half a hole on" {
 }
 
 test "a tie in which no reading is sound has no column of strays" {
-  expect report_on("0.03 1.56 3.21 4.85 6.38 7.94 9.62 11.25", 0.003, low: 0.7, most: 2) == """
+  expect Trial("0.03 1.56 3.21 4.85 6.38 7.94 9.62 11.25", 0.003, low: 0.7, most: 2).report() == """
     No pitch chosen: 2 pitches can't be told apart at this uncertainty.
 
     Pitch (mm)    Gauge  Missing  RMS residual  Chi-square

@@ -1,4 +1,4 @@
-const usual = PitchRange { low: 1.2, high: 2.2 }
+import ./helpers { usual }
 
 test "the scan covers the range, in steps of at most 1/32 of a turn" (millimeters: u8) {
   length = F64(millimeters)

@@ -1,9 +1,9 @@
 // Tries the estimate on made-up edges whose true pitch is known.
 import random
 import ./estimate { Fit, estimate }
+import ./helpers { Trial, position, usual }
 import ./ruler { Position }
 import ./search { Length, PitchRange }
-import ./shown { shown_fits }
 
 type Micrometers = Int where 0 <= it <= 20_000
 type TruePitch = Int where 1200 <= it <= 2200  // in micrometers
@@ -17,10 +17,7 @@ type Survivors = List<Survivor> where 2 <= it.size <= 30
 type Scatter = List<Micrometers> where 2 <= it.size <= 8
 
 const uncertainty: Length = 0.03
-const usual = PitchRange { low: 1.2, high: 2.2 }
 const wide = PitchRange { low: 0.6, high: 7.0 }
-
-fn position(micrometers: Int) -> Position { i128(micrometers) * 100_000_000_000_000_000 }
 
 fn true_places(survivors: Survivors) -> List<Int> {
   var places: List<Int> = [0]
@@ -43,7 +40,7 @@ test "whichever holes are missing, the true pitch is chosen or is among the tied
   is_wide: Bool,
 ) {
   range = if is_wide { PitchRange { ..wide, low: 1.2 } } else { usual }
-  fits = shown_fits(measure(survivors, pitch), uncertainty, range)
+  fits = Trial { positions: measure(survivors, pitch), uncertainty, range }.shown()
   expect shows(fits, true_places(survivors))
   if fits is [fit] {
     worst_error = fit.pitch_error(uncertainty) * F64(survivors.size).sqrt()
@@ -56,7 +53,7 @@ test "a pitch and its half are both shown when both are in range" (
   survivors: Survivors,
   pitch: TruePitch,
 ) {
-  fits = shown_fits(measure(survivors, pitch), uncertainty, wide)
+  fits = Trial { positions: measure(survivors, pitch), uncertainty, range: wide }.shown()
   places = true_places(survivors)
   expect fits.size >= 2
   expect shows(fits, places) and shows(fits, places.map(place => 2 * place))
@@ -100,7 +97,8 @@ test "ordinary edges get an answer, and its standard error is honest" {
 test "on very noisy edges, a small pitch doesn't win just by being small" {
   var rng = random.new(2)
   for _ in 0..100 {
-    fits = shown_fits(noisy_edge(edit rng, 1.6, 0.25), 0.25, PitchRange { low: 0.7, high: 2.0 })
+    positions = noisy_edge(edit rng, 1.6, 0.25)
+    fits = Trial { positions, uncertainty: 0.25, range: PitchRange { low: 0.7, high: 2.0 } }.shown()
     expect fits.size >= 2 and fits.any(fit => fit.pitch.is_near(1.6, 0.05))
   }
 }

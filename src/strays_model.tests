@@ -3,7 +3,8 @@
 // code: it has no arc, scan or floor.
 import random
 import ./estimate { Fit }
-import ./model { least_squares, position }
+import ./helpers { found_fits, position }
+import ./model { least_squares }
 import ./search { Length, PitchRange }
 import ./strays { Allowance, estimate_with_strays }
 
@@ -125,11 +126,7 @@ fn Case.check(self) -> List<Fit> {
     return []
   }
 
-  fits = match result {
-    :chosen(fit) => List.filled(1, fit)
-    :tied(first, rivals) => (rivals + [first]).sorted_by(fit => -fit.pitch)
-    :unusable(problem) => panic("the edge was refused: {problem.message}")
-  }
+  fits = found_fits(result)
 
   // If two readings have the very same chi-square, either may be taken as the best.
   expect fits.any(fit => @is_right(best, fits, fit))

@@ -1,7 +1,6 @@
 import random
 import ./arcs
-
-const usual = PitchRange { low: 1.2, high: 2.2 }
+import ./helpers { usual }
 
 fn best_of(offsets: [F64], range: PitchRange) -> Candidate {
   Survey(offsets, range).best_in(range, F64.infinity())
