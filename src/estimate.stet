@@ -2,6 +2,7 @@
 import ./circle { Hole }
 import ./contest { Contest }
 import ./gap { has_floor }
+import ./input { Input }
 import ./ruler { Position }
 import ./search { Candidate, Length, PitchRange, Squares, is_scored }
 import ./survey { Survey }
@@ -76,52 +77,55 @@ spec fn is_whole_tie(offsets: [F64], contest: Contest, rivals: [Candidate]) -> B
     and contest.has_every_rival(offsets, rivals)
 }
 
-pub fn estimate(positions: [Position], uncertainty: Length, range: PitchRange) -> Estimate {
-  spec measured = ruler.offsets(positions)
+// Estimates from all the positions, with none set aside.
+pub fn estimate(input: Input) -> Estimate {
+  spec measured = input.offsets
 
   // A pitch is chosen only if it's the best in the whole range, and has no rival there.
   claim if result is :chosen(fit) {
-    edge = Edge.of(measured, uncertainty)
+    edge = Edge.of(measured, input.uncertainty)
     fit.is_of(measured, edge)
-      and is_best(measured, range, fit.candidate())
-      and Contest.of(measured, edge, range, fit.candidate()).has_no_rival(measured)
+      and is_best(measured, input.range, fit.candidate())
+      and Contest.of(measured, edge, input.range, fit.candidate()).has_no_rival(measured)
   }
 
-  claim if result is :chosen(fit) { not range.has(fit.pitch / 2.0) }
+  claim if result is :chosen(fit) { not input.range.has(fit.pitch / 2.0) }
 
   // Its ± can be believed: past its reach, nothing is within 9 of its chi-square.
   claim if result is :chosen(fit) {
-    reach = Edge.of(measured, uncertainty).reach(fit.candidate(), search.place_spread(fit.holes))
+    reach =
+      Edge.of(measured, input.uncertainty).reach(fit.candidate(), search.place_spread(fit.holes))
     every pitch: Length {
-      if range.has(pitch) and (pitch <= fit.pitch - reach or pitch >= fit.pitch + reach) {
-        has_floor(measured, pitch, fit.squares + 9.0 * (uncertainty * uncertainty), 0)
+      if input.range.has(pitch) and (pitch <= fit.pitch - reach or pitch >= fit.pitch + reach) {
+        has_floor(measured, pitch, fit.squares + 9.0 * (input.uncertainty * input.uncertainty), 0)
       }
     }
   }
 
   claim if result is :tied(first, others) {
-    edge = Edge.of(measured, uncertainty)
+    edge = Edge.of(measured, input.uncertainty)
     first.is_of(measured, edge)
       and not others.is_empty()
-      and every fit in others { range.has(fit.pitch) and fit.is_of(measured, edge) }
+      and every fit in others { input.range.has(fit.pitch) and fit.is_of(measured, edge) }
   }
 
   // A tie is the best pitch in the whole range and its rivals, with none left out.
   claim if result is :tied(first, others) {
-    contest = Contest.of(measured, Edge.of(measured, uncertainty), range, first.candidate())
+    contest =
+      Contest.of(measured, Edge.of(measured, input.uncertainty), input.range, first.candidate())
     is_whole_tie(measured, contest, others.map(fit => fit.candidate()))
   }
 
   // Positions are refused only for the reason that's given.
-  claim (result is :unusable(:too_few_holes)) == (positions.size < 2)
-  claim if result is :unusable(:too_long) { not search.is_searchable(measured, range) }
+  claim (result is :unusable(:too_few_holes)) == (measured.size < 2)
+  claim if result is :unusable(:too_long) { not search.is_searchable(measured, input.range) }
   claim if result is :unusable(:one_hole) {
     any best: Candidate {
-      is_best(measured, range, best) and is_one_hole(measured, best)
+      is_best(measured, input.range, best) and is_one_hole(measured, best)
     }
   }
 
-  offsets = ruler.offsets(positions)
+  Input { offsets, uncertainty, range, .. } = input
   if offsets.size < 2 { return :unusable(:too_few_holes) }
   if not search.is_searchable(offsets, range) { return :unusable(:too_long) }
 
@@ -189,44 +193,40 @@ pub proof fn estimate_ignores_the_zero(
 ) {
   require ruler.is_shifted(positions, shifted, shift)
 
-  claim if estimate(positions, uncertainty, range) returns before {
-    if estimate(shifted, uncertainty, range) returns after { identical(before, after) }
+  claim if estimate(Input.of(positions, uncertainty, range)) returns before {
+    if estimate(Input.of(shifted, uncertainty, range)) returns after { identical(before, after) }
   }
 
-  ruler.offsets_ignore_the_zero(positions, shifted, shift)
+  input.input_ignores_the_zero(positions, shifted, shift, uncertainty, range)
 }
 
 // The positions are whichever holes are left, and `true_pitch` is any pitch in the range.
-pub proof fn missing_holes_never_stretch(
-  positions: [Position],
-  uncertainty: Length,
-  range: PitchRange,
-  true_pitch: Length,
-) {
-  require range.has(true_pitch)
+pub proof fn missing_holes_never_stretch(input: Input, true_pitch: Length) {
+  require input.range.has(true_pitch)
 
   // Losing all but every second or third hole can't pass for a wider pitch, however noisy the rest.
-  claim if estimate(positions, uncertainty, range) returns :chosen(fit) {
-    fit.pitch / 2.0 < true_pitch
-  }
+  claim if estimate(input) returns :chosen(fit) { fit.pitch / 2.0 < true_pitch }
 
   // Nor is it stretched by half a hole along the edge, unless the true pitch scores worse than the
   // noise can explain.
-  claim if estimate(positions, uncertainty, range) returns :chosen(fit) {
-    offsets = ruler.offsets(positions)
-    edge = Edge.of(offsets, uncertainty)
+  claim if estimate(input) returns :chosen(fit) {
+    edge = Edge.of(input.offsets, input.uncertainty)
     not edge.is_far(fit.candidate(), true_pitch)
-      or has_floor(offsets, true_pitch, edge.noise_limit() * (uncertainty * uncertainty), 0)
+      or has_floor(
+        input.offsets,
+        true_pitch,
+        edge.noise_limit() * (input.uncertainty * input.uncertainty),
+        0,
+      )
   }
 
-  if estimate(positions, uncertainty, range) returns :chosen(fit) {
-    prove fit.pitch / 2.0 <= fit.pitch <= range.high
-    prove fit.pitch / 2.0 < range.low
-    offsets = ruler.offsets(positions)
-    edge = Edge.of(offsets, uncertainty)
-    prove Contest.of(offsets, edge, range, fit.candidate()).has_no_rival(offsets)
+  if estimate(input) returns :chosen(fit) {
+    prove fit.pitch / 2.0 <= fit.pitch <= input.range.high
+    prove fit.pitch / 2.0 < input.range.low
+    edge = Edge.of(input.offsets, input.uncertainty)
+    prove Contest.of(input.offsets, edge, input.range, fit.candidate()).has_no_rival(input.offsets)
     prove if edge.is_far(fit.candidate(), true_pitch) {
-      has_floor(offsets, true_pitch, edge.far_ceiling(fit.candidate()), 0)
+      has_floor(input.offsets, true_pitch, edge.far_ceiling(fit.candidate()), 0)
     }
   }
 }

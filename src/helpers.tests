@@ -2,8 +2,8 @@
 import math
 import ./catalog
 import ./estimate { Estimate, Fit }
+import ./input { Input }
 import ./lineup
-import ./reading { Input }
 import ./report { Report }
 import ./ruler { Position }
 import ./search { Length, PitchRange }
@@ -58,9 +58,7 @@ pub fn Trial.new(
 
 pub fn Trial.input(self) -> Input { Input.of(@positions, @uncertainty, @range) }
 
-pub fn Trial.estimate(self) -> Estimate {
-  estimate_with_strays(@positions, @uncertainty, @range, @most)
-}
+pub fn Trial.estimate(self) -> Estimate { estimate_with_strays(@input(), @most) }
 
 // Returns what a user would see: the one chosen pitch, or a tie's rows.
 pub fn Trial.shown(self) -> List<Fit> {
@@ -75,7 +73,8 @@ pub fn Trial.pitches(self, places: Int = 3) -> List<F64> {
 }
 
 pub fn Trial.report(self) -> Text {
-  report = Report(@positions, @uncertainty, @range, @most)
+  input = @input()
+  report = Report { input, lowest: ruler.lowest(@positions), most_strays: @most }
   fits = @shown()
   if fits is [fit] { report.chosen(fit) } else { report.tied(fits) }
 }

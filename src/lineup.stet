@@ -5,7 +5,8 @@
 import ./circle
 import ./contest { Contest }
 import ./estimate { Fit }
-import ./reading { Input }
+import ./input { Input }
+import ./reading
 import ./search { Length }
 import ./verdict { Span }
 
@@ -22,7 +23,7 @@ pub fn rows(input: Input, best: Fit, rivals: [Fit]) -> List<Fit> {
 }
 
 fn contest_of(input: Input, best: Fit) -> Contest {
-  input.contest(best.candidate(), best.strays.map(stray => stray.index))
+  reading.contest_of(input, best.candidate(), best.strays.map(stray => stray.index))
 }
 
 // Returns the rivals' rows, by fewest strays and then lowest chi-square.
@@ -51,7 +52,7 @@ fn placed(input: Input, contest: Contest, rival: Fit) -> Fit {
   claim identical(result, rival)
     or (input.range.has(result.pitch)
       and contest.edge.is_distinct(contest.best, contest.reach, result.pitch)
-      and identical(result, input.fit_at(result.pitch, rival.strays.size)))
+      and identical(result, reading.fit_at(input, result.pitch, rival.strays.size)))
 
   reached = refitted(input, rival)
   if contest.edge.is_distinct(contest.best, contest.reach, reached.pitch) { reached } else { rival }
@@ -63,11 +64,11 @@ fn placed(input: Input, contest: Contest, rival: Fit) -> Fit {
 fn refitted(input: Input, start: Fit) -> Fit {
   claim identical(result, start)
     or (input.range.has(result.pitch)
-      and identical(result, input.fit_at(result.pitch, start.strays.size)))
+      and identical(result, reading.fit_at(input, result.pitch, start.strays.size)))
 
   var fit = start
   while search.least_squares_pitch(fit.holes, fit.pitch) is some(pitch) {
-    next = input.fit_at(input.range.nearest(pitch), start.strays.size)
+    next = reading.fit_at(input, input.range.nearest(pitch), start.strays.size)
     rounding = circle.rounding(fit.holes.size, search.span(input.offsets), fit.squares)
     if next.squares >= fit.squares - rounding { break }
     fit = next
@@ -180,6 +181,7 @@ proof fn near_numbers_have_near_floors(first: F64, second: F64) {
 fn stands_for(input: Input, span: Span, fit: Fit, pitch: Length) -> Bool {
   claim if result { is_near(span, fit.pitch, pitch) }
 
-  reach = input.edge_for(fit.strays.size).reach(fit.candidate(), search.place_spread(fit.holes))
+  reach =
+    reading.edge_for(input, fit.strays.size).reach(fit.candidate(), search.place_spread(fit.holes))
   is_near(span, fit.pitch, pitch) and (pitch - fit.pitch).abs() < reach
 }

@@ -6,7 +6,8 @@ fn input_at(uncertainty: Length) -> Input {
 }
 
 fn Input.kept_pitches(self, pitches: [Length]) -> List<F64> {
-  without_repeats(self, 20.8, pitches.map(pitch => @fit_at(pitch, 0))).map(fit => fit.pitch)
+  without_repeats(self, 20.8, pitches.map(pitch => reading.fit_at(self, pitch, 0)))
+    .map(fit => fit.pitch)
 }
 
 test "a rival on the border of two zones is shown once" {
@@ -15,7 +16,7 @@ test "a rival on the border of two zones is shown once" {
 
 test "a pitch is a repeat until it's six of the row's standard errors away" {
   input = input_at(0.03)
-  step = each(-1.0, 1.0) * input.fit_at(1.6, 0).pitch_error(0.03)
+  step = each(-1.0, 1.0) * reading.fit_at(input, 1.6, 0).pitch_error(0.03)
   expect input.kept_pitches([1.6, 1.6 + 5.999 * step]) == [1.6]
   expect input.kept_pitches([1.6, 1.6 + 6.001 * step]).size == 2
 }
@@ -38,6 +39,6 @@ test "a rival that's exactly half a hole from a row is listed" {
 
 test "a rival that keeps only one hole isn't moved" {
   input = Trial("5 5.01 5.02 5.03 5.7", low: 0.5, high: 4.0).input()
-  start = input.fit_at(2.0, 1)
+  start = reading.fit_at(input, 2.0, 1)
   expect refitted(input, start) == start
 }

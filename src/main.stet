@@ -2,8 +2,8 @@
 import cli
 import io
 import ./catalog
+import ./input { Input }
 import ./lineup
-import ./reading { Input }
 import ./report { Report }
 import ./ruler { Position }
 import ./search { Length, PitchRange }
@@ -56,29 +56,33 @@ fn warn(warnings: [Text]) {
 
 fn main() -> u8 {
   // The estimate gets all the positions that were read, with the options that were given.
-  claim before estimate_with_strays(given, uncertainty, within, most) {
+  claim before Input.of(given, uncertainty, within) {
     (any read_positions(_) returned all_read { identical(all_read, given) })
       and any cli.read<Options>(_, _, _, _, _) returned asked {
         uncertainty == asked.uncertainty
           and within.low == asked.min_pitch
           and within.high == asked.max_pitch
-          and most == asked.strays
       }
+  }
+
+  claim before estimate_with_strays(given, most) {
+    (any Input.of(_, _, _) returned built { identical(built, given) })
+      and any cli.read<Options>(_, _, _, _, _) returned asked { most == asked.strays }
   }
 
   // The report is given the estimate's own verdict. A tie's rows are picked from all of its rivals.
   claim before Report.chosen(_, shown) {
-    any estimate_with_strays(_, _, _, _) returned found {
+    any estimate_with_strays(_, _) returned found {
       found is :chosen(fit) and identical(fit, shown)
     }
   }
 
-  claim before lineup.rows(input, first, others) {
-    any estimate_with_strays(given, uncertainty, within, _) returned found {
+  claim before lineup.rows(used, first, others) {
+    any estimate_with_strays(given, _) returned found {
       found is :tied(best, rivals)
         and identical(best, first)
         and identical(rivals, others)
-        and identical(input, Input.of(given, uncertainty, within))
+        and identical(used, given)
     }
   }
 
@@ -87,8 +91,8 @@ fn main() -> u8 {
   }
 
   claim before catalog.line(shown, uncertainty) {
-    any estimate_with_strays(_, used, _, _) returned found {
-      found is :chosen(fit) and identical(fit, shown) and uncertainty == used
+    any estimate_with_strays(given, _) returned found {
+      found is :chosen(fit) and identical(fit, shown) and uncertainty == given.uncertainty
     }
   }
 
@@ -107,7 +111,7 @@ fn main() -> u8 {
 
   // The exit code goes by the estimate alone.
   claim before print(_, exit) {
-    any estimate_with_strays(_, _, _, _) returned found {
+    any estimate_with_strays(_, _) returned found {
       match found {
         :chosen(fit) => if fit.is_within_noise { exit is :chosen } else { exit is :poor_fit }
         :tied(_, _) => exit is :tied
@@ -132,17 +136,15 @@ fn main() -> u8 {
   }
 
   range = PitchRange { low: options.min_pitch, high: options.max_pitch }
-  page = Report(positions, options.uncertainty, range, options.strays)
-  match estimate_with_strays(positions, options.uncertainty, range, options.strays) {
+  input = Input.of(positions, options.uncertainty, range)
+  page = Report { input, lowest: ruler.lowest(positions), most_strays: options.strays }
+  match estimate_with_strays(input, options.strays) {
     :chosen(fit) if options.catalog and fit.is_within_noise => {
       warn(page.warnings(fit))
       print(catalog.line(fit, options.uncertainty), :chosen)
     }
     :chosen(fit) => print(page.chosen(fit), if fit.is_within_noise { :chosen } else { :poor_fit })
-    :tied(best, rivals) => {
-      input = Input.of(positions, options.uncertainty, range)
-      print(page.tied(lineup.rows(input, best, rivals)), :tied)
-    }
+    :tied(best, rivals) => print(page.tied(lineup.rows(input, best, rivals)), :tied)
     :unusable(problem) => refuse(:bad_input, problem.message)
   }
 }

@@ -3,6 +3,7 @@
 import random
 import ./estimate { Fit, estimate }
 import ./helpers { best_fit, found_fits, position, usual }
+import ./input { Input }
 import ./search { PitchRange }
 
 // Returns the least sum of squared residuals at any pitch in the range, for any numbering of the
@@ -42,7 +43,7 @@ test "no way of numbering the holes fits better than the best that's shown" {
   for _ in 0..300 {
     scatter = List.filled_by(5, _ => rng.below(12_000)).sorted()
     points = scatter.map(at => F64(at) / 1000.0)
-    found = estimate(scatter.map(position), 1.0, usual)
+    found = estimate(Input.of(scatter.map(position), 1.0, usual))
     least = match found {
       // This refusal is right only if calling them all one hole is the best numbering.
       :unusable(:one_hole) => line_squares(points, [0, 0, 0, 0, 0], usual)
@@ -123,7 +124,7 @@ fn Case.near_rival(self, uncertainty: F64, best: Fit, side: F64) -> F64? {
 }
 
 fn Case.found(self, uncertainty: F64) -> List<Fit> {
-  found_fits(estimate(@micrometers.map(position), uncertainty, @range))
+  found_fits(estimate(Input.of(@micrometers.map(position), uncertainty, @range)))
 }
 
 // Whether `fits` has `best`, and the best of each zone that ties with it, and nothing else.

@@ -1,6 +1,6 @@
 // Tries the rules for strays on edges with false positions, at every scale that's allowed.
 import random
-import ./estimate { Fit, estimate }
+import ./estimate { Fit }
 import ./helpers { Trial, are_within_noise, best_fit }
 import ./ruler { Position }
 import ./search { Length, PitchRange }
@@ -34,10 +34,11 @@ fn Sample.random(edit rng: random.Rng) -> Sample {
   Sample { pitch, errors, trial: Trial { positions, uncertainty, range, most } }
 }
 
-fn kept_positions(trial: Trial, fit: Fit) -> List<Position> {
-  var kept = trial.positions
-  for stray in reverse fit.strays { _ = kept.remove(stray.index) }
-  kept
+// Returns the trial with the fit's strays deleted, and without --strays.
+fn Trial.kept_by(self, fit: Fit) -> Trial {
+  var positions = @positions
+  for stray in reverse fit.strays { _ = positions.remove(stray.index) }
+  Trial { ..self, positions, most: 0 }
 }
 
 test "false positions never get a pitch chosen that's far from the true one" (seed: u32) {
@@ -50,7 +51,7 @@ test "false positions never get a pitch chosen that's far from the true one" (se
     expect best_fit(result).is_within_noise
     :chosen(fit) = result else continue
     chosen += 1
-    span = search.span(ruler.offsets(kept_positions(trial, fit)))
+    span = search.span(trial.kept_by(fit).input().offsets)
     expect (span / fit.pitch - span / pitch).abs() < 0.5
     expect fit.pitch / 2.0 < trial.range.low
   }
@@ -63,8 +64,7 @@ test "a chosen pitch has the figures of the unmarked positions, and needs each s
   for _ in 0..5 {
     trial = Sample.random(edit rng).trial
     :chosen(fit) = trial.estimate() else continue
-    deleted = estimate(kept_positions(trial, fit), trial.uncertainty, trial.range)
-    expect deleted == :chosen(Fit { ..fit, strays: [] })
+    expect trial.kept_by(fit).estimate() == :chosen(Fit { ..fit, strays: [] })
     if not fit.strays.is_empty() {
       expect not best_fit(Trial { ..trial, most: fit.strays.size - 1 }.estimate()).is_within_noise
     }

@@ -5,23 +5,10 @@
 import ./arcs
 import ./contest { Contest }
 import ./estimate { Estimate, Fit, Stray, describe, estimate }
-import ./ruler { Position }
-import ./search { Candidate, Length, PitchRange }
+import ./input { Input }
+import ./search { Candidate, Length }
 import ./survey { Survey }
 import ./verdict { Edge }
-
-// The positions are in rising order, and any of them may be false.
-pub data Input {
-  positions: List<Position>,
-  offsets: List<F64>,
-  uncertainty: Length,
-  range: PitchRange,
-}
-
-pub fn Input.of(positions: [Position], uncertainty: Length, range: PitchRange) -> Input {
-  from_lowest = ruler.from_lowest(positions)
-  Input { positions: from_lowest, offsets: ruler.offsets(from_lowest), uncertainty, range }
-}
 
 pub data Best {
   aside: List<Int>,  // the indexes of the strays
@@ -31,66 +18,57 @@ pub data Best {
 
 pub type Finding = sound(Best) | one_hole | unsound
 
-// Whether `alone` is the plain estimate of the positions that aren't set aside.
-pub spec fn Input.gives(self, aside: [Int], alone: Estimate) -> Bool {
-  arcs.without(@positions, aside) returns _
-    and estimate(arcs.without(@positions, aside), @uncertainty, @range) returns _
-    and identical(estimate(arcs.without(@positions, aside), @uncertainty, @range), alone)
-}
-
 // Whether the fit is within its noise limit, and is what the kept positions give by themselves.
-pub spec fn Input.is_sound(self, best: Best) -> Bool {
+pub spec fn is_sound(input: Input, best: Best) -> Bool {
   best.fit.is_within_noise
-    and @range.has(best.fit.pitch)
-    and @gives(best.aside, best.alone)
+    and input.range.has(best.fit.pitch)
+    and input.without(best.aside) returns _
+    and estimate(input.without(best.aside)) returns _
+    and identical(estimate(input.without(best.aside)), best.alone)
     and match best.alone {
-      :chosen(fit) => identical(fit, best.fit) and not @range.has(fit.pitch / 2.0)
-      :tied(first, rivals) => @range.has(first.pitch)
+      :chosen(fit) => identical(fit, best.fit) and not input.range.has(fit.pitch / 2.0)
+      :tied(first, rivals) => input.range.has(first.pitch)
         and not rivals.is_empty()
-        and every rival in rivals { @range.has(rival.pitch) }
+        and every rival in rivals { input.range.has(rival.pitch) }
       :unusable(_) => false
     }
 }
 
 // Whether there's a survey for each count of strays, from none to `most`.
-pub spec fn Input.has_surveys(self, surveys: [Survey], most: Int) -> Bool {
+pub spec fn has_surveys(input: Input, surveys: [Survey], most: Int) -> Bool {
   surveys.size == most + 1 and every strays, survey in surveys {
-    survey.strays == strays and identical(survey.offsets, @offsets)
+    survey.strays == strays and identical(survey.offsets, input.offsets)
   }
 }
 
-pub fn Input.surveys(self, most: Int) -> List<Survey> {
-  claim @has_surveys(result, most)
+pub fn surveys(input: Input, most: Int) -> List<Survey> {
+  claim has_surveys(input, result, most)
 
-  List.filled_by(most + 1, strays => Survey(@offsets, @range, strays))
+  List.filled_by(most + 1, strays => Survey(input.offsets, input.range, strays))
 }
 
 // Returns the edge by which a survey's scores are judged. It has as many positions as are kept, but
 // the span of them all, since that's what the scores' rounding goes by.
-pub fn Input.edge_for(self, strays: Int) -> Edge {
-  Edge { ..Edge.of(@offsets, @uncertainty), hole_count: @offsets.size - strays }
-}
-
-pub fn Input.kept_offsets(self, aside: [Int]) -> List<F64> {
-  ruler.offsets(arcs.without(@positions, aside))
+pub fn edge_for(input: Input, strays: Int) -> Edge {
+  Edge { ..Edge.of(input.offsets, input.uncertainty), hole_count: input.offsets.size - strays }
 }
 
 // What's far from a reading and what's distinct from it go by its kept positions.
-pub fn Input.contest(self, best: Candidate, aside: [Int]) -> Contest {
-  kept = @kept_offsets(aside)
-  Contest.of(kept, Edge.of(kept, @uncertainty), @range, best)
+pub fn contest_of(input: Input, best: Candidate, aside: [Int]) -> Contest {
+  kept = input.without(aside).offsets
+  Contest.of(kept, Edge.of(kept, input.uncertainty), input.range, best)
 }
 
 // Returns the survey's reading with the lowest chi-square, if that's sound.
-pub fn Input.best_in(self, survey: Survey) -> Finding {
-  claim if result is :sound(best) { @is_sound(best) and best.aside.size == survey.strays }
+pub fn best_reading(input: Input, survey: Survey) -> Finding {
+  claim if result is :sound(best) { is_sound(input, best) and best.aside.size == survey.strays }
 
-  ceiling = @edge_for(survey.strays).noise_ceiling()
-  found = survey.best_in(@range, ceiling)
+  ceiling = edge_for(input, survey.strays).noise_ceiling()
+  found = survey.best_in(input.range, ceiling)
   if found.squares >= ceiling { return :unsound }
 
-  aside = arcs.worst(@offsets, found.pitch, survey.strays)
-  alone = estimate(arcs.without(@positions, aside), @uncertainty, @range)
+  aside = arcs.worst(input.offsets, found.pitch, survey.strays)
+  alone = estimate(input.without(aside))
   fit = match alone {
     :chosen(chosen) => chosen
     :tied(first, rivals) =>
@@ -104,39 +82,24 @@ pub fn Input.best_in(self, survey: Survey) -> Finding {
 }
 
 // Returns the figures of the reading that sets aside the `strays` positions that fit `pitch` worst.
-pub fn Input.fit_at(self, pitch: Length, strays: Int) -> Fit {
+pub fn fit_at(input: Input, pitch: Length, strays: Int) -> Fit {
   claim identical(result.pitch, pitch)
 
-  aside = arcs.worst(@offsets, pitch, strays)
-  kept = @kept_offsets(aside)
-  @marked(describe(kept, Edge.of(kept, @uncertainty), search.score(kept, pitch)), aside)
+  aside = arcs.worst(input.offsets, pitch, strays)
+  kept = input.without(aside).offsets
+  marked(input, describe(kept, Edge.of(kept, input.uncertainty), search.score(kept, pitch)), aside)
 }
 
 // Adds the strays to a fit of the other positions.
-pub fn Input.marked(self, fit: Fit, aside: [Int]) -> Fit {
+pub fn marked(input: Input, fit: Fit, aside: [Int]) -> Fit {
   claim identical(result, Fit { ..fit, strays: result.strays })
   claim result.strays.map(stray => stray.index) == aside
 
-  first_ideal = arcs.without(@offsets, aside)[0] - fit.holes[0].residual
+  first_ideal = arcs.without(input.offsets, aside)[0] - fit.holes[0].residual
   strays = aside.map(index => {
-    distance = @offsets[index] - first_ideal
+    distance = input.offsets[index] - first_ideal
     Stray { index, residual: distance - (distance / fit.pitch).round() * fit.pitch }
   })
 
   Fit { ..fit, strays }
-}
-
-// So the ruler's zero can't change which rows a tie lists, or where.
-pub proof fn input_ignores_the_zero(
-  positions: [Position],
-  shifted: [Position],
-  shift: i128,
-  uncertainty: Length,
-  range: PitchRange,
-) {
-  require ruler.is_shifted(positions, shifted, shift)
-
-  claim if Input.of(positions, uncertainty, range) returns before {
-    if Input.of(shifted, uncertainty, range) returns after { identical(before, after) }
-  }
 }

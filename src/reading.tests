@@ -1,19 +1,19 @@
 import ./helpers { Trial }
 
-fn Input.finding(self, strays: Int) -> Finding { @best_in(@surveys(strays)[strays]) }
+fn Input.finding(self, strays: Int) -> Finding { best_reading(self, surveys(self, strays)[strays]) }
 
 test "a nick is set aside, and the fit is that of the other positions" {
   input = Trial("10.02 11.58 13.21 16.43 17.98 20.31 22.81 24.38 26.01").input()
   expect input.finding(0) is :unsound
   :sound(best) = input.finding(1) else panic("nothing fits")
-  deleted = ruler.parse_positions("10.02 11.58 13.21 16.43 17.98 22.81 24.38 26.01")
-  expect best.aside == [5] and estimate(deleted, 0.03, input.range) == :chosen(best.fit)
+  deleted = Trial("10.02 11.58 13.21 16.43 17.98 22.81 24.38 26.01")
+  expect best.aside == [5] and deleted.estimate() == :chosen(best.fit)
 }
 
 test "a stray's residual is from the nearest ideal hole, even before the first" {
   input = Trial("-2.1 0 1.6 3.2 3.9 4.8 6.4").input()
   :sound(best) = input.finding(2) else panic("nothing fits")
-  strays = input.marked(best.fit, best.aside).strays
+  strays = marked(input, best.fit, best.aside).strays
   expect strays.map(stray => (stray.index, stray.residual.round_to(9))) == [(0, -0.5), (4, 0.7)]
 }
 

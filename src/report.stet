@@ -2,27 +2,17 @@
 import unicode
 import ./circle
 import ./estimate { Fit, rounding_room }
+import ./input { Input }
 import ./ruler { Position }
-import ./search { Length, PitchRange }
 import ./strays { Allowance }
 
 const max_residual_tables = 4  // More wouldn't fit side by side in 80 columns.
 const strays_column = 3        // in a tie's table of pitches
 
-pub type Report {
-  positions: List<Position>,
-  uncertainty: Length,
-  range: PitchRange,
+pub data Report {
+  input: read Input,
+  lowest: i128,  // the position that the input's distances are from
   most_strays: Allowance,
-}
-
-pub fn Report.new(
-  positions: [Position],
-  uncertainty: Length,
-  range: PitchRange,
-  most_strays: Allowance,
-) -> Report {
-  Report { positions: positions.sorted(), uncertainty, range, most_strays }
 }
 
 pub fn Report.chosen(self, fit: Fit) -> Text {
@@ -41,8 +31,8 @@ pub fn Report.chosen(self, fit: Fit) -> Text {
     any Report.stride_warning(_, _, _) returned warning { result.contains(warning) }
   }
 
-  pitch_error = rounded_up(fit.pitch_error(@uncertainty), @length_places())
-  gauge_error = rounded_up(fit.gauge_error(@uncertainty), @gauge_places())
+  pitch_error = rounded_up(fit.pitch_error(@input.uncertainty), @length_places())
+  gauge_error = rounded_up(fit.gauge_error(@input.uncertainty), @gauge_places())
   strays_line = if @counts_strays([fit]) {
     "Strays        {fit.strays.size} set aside\n"
   } else {
@@ -81,7 +71,10 @@ pub fn Report.warnings(self, fit: Fit) -> List<Text> {
 
   var warnings = List<Text>()
   if not fit.is_within_noise { warnings.push(@poor_fit_warning()) }
-  if fit.pitch == @range.low or fit.pitch == @range.high { warnings.push(range_end_warning) }
+  if fit.pitch == @input.range.low or fit.pitch == @input.range.high {
+    warnings.push(range_end_warning)
+  }
+
   if circle.largest_stride(fit.holes) is some(stride) {
     warnings.push(@stride_warning(fit, stride))
   }
@@ -202,7 +195,8 @@ fn Report.residual_table(self, fits: [Fit]) -> Text {
   for _ in fits { heading.append(["Hole", "Residual"]) }
 
   var lines: List<List<Text>> = [heading]
-  for i, position in @positions {
+  for i, distance in @input.distances {
+    position = Position(@lowest + distance)
     var line: List<Text> = [ruler.format_position(position, @length_places())]
     for fit in fits { line.append(@hole_cells(fit, i)) }
     lines.push(line)
@@ -228,7 +222,7 @@ fn right_aligned(lines: [List<Text>]) -> Text {
 // Lengths have at least four places, and enough to show a hundredth of the uncertainty.
 fn Report.length_places(self) -> Int {
   for places in 4..8 {
-    if @uncertainty >= F64.from_decimal(1, 2 - places) { return places }
+    if @input.uncertainty >= F64.from_decimal(1, 2 - places) { return places }
   }
 
   8

@@ -1,5 +1,6 @@
 import random
 import ./helpers { Trial }
+import ./search { Length }
 
 test "a chosen pitch is shown with each position's residual, in order along the edge" {
   expect Trial("16.42 10 14.78 11.63").report() == """

@@ -10,6 +10,9 @@ const max_units: i128 = 100_000_000_000_000_000_000_000_000_000_000  // 10^12 mm
 // A point on the ruler, in units of 10^-20 mm.
 pub type Position = i128 where -max_units <= it <= max_units
 
+// How far a position is from the lowest, in the same units.
+pub type Distance = i128 where it >= 0
+
 pub data BadPosition { line_number: Int, word: Text }
 
 pub fn BadPosition.message(self) -> LogLine {
@@ -67,35 +70,28 @@ pub fn format_position(position: Position, places: Int) -> Text {
   "{sign}{digits[..point]}.{digits[point..]}"
 }
 
-fn millimeters(units: i128) -> F64 { F64(units) / units_per_mm }
+// Returns the point that `from_lowest` measures from. If there are none, any will do.
+pub fn lowest(points: [i128]) -> i128 { points.min() else 0 }
 
-// Returns each hole's distance from the lowest one, in millimeters and in rising order.
-pub fn offsets(positions: [Position]) -> List<F64> {
-  claim result.size == positions.size
+// Measures positions, or some of their distances, from the lowest, and puts them in rising order.
+pub fn from_lowest(points: [i128]) -> List<Distance> {
+  claim result.size == points.size
 
-  lowest = positions.min() else return []
-  positions.map(position => millimeters(position - lowest)).sorted()
+  zero = lowest(points)
+  points.map(point => Distance(point - zero)).sorted()
 }
 
-// Moves the ruler's zero to the lowest position, and puts them in rising order. The edge has to be
-// short enough for its far end to be a position.
-pub fn from_lowest(positions: [Position]) -> List<Position> {
-  claim result.size == positions.size
+// Returns the distances in millimeters.
+pub fn offsets(distances: [Distance]) -> List<F64> {
+  claim result.size == distances.size
 
-  lowest = positions.min() else return []
-  positions.map(position => Position(position - lowest)).sorted()
+  distances.map(distance => F64(distance) / units_per_mm)
 }
 
 // Whether `shifted` holds the same holes as `positions`, read from another zero.
 pub spec fn is_shifted(positions: [Position], shifted: [Position], shift: i128) -> Bool {
   shifted.size == positions.size
     and every i in 0..positions.size { shifted[i] == positions[i] + shift }
-}
-
-pub proof fn offsets_ignore_the_zero(positions: [Position], shifted: [Position], shift: i128) {
-  require is_shifted(positions, shifted, shift)
-
-  claim identical(offsets(positions), offsets(shifted))
 }
 
 pub proof fn from_lowest_ignores_the_zero(positions: [Position], shifted: [Position], shift: i128) {

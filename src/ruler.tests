@@ -1,4 +1,4 @@
-fn read_offsets(text: Str) -> List<F64> { offsets(parse_positions(text)) }
+fn read_offsets(text: Str) -> List<F64> { offsets(from_lowest(parse_positions(text))) }
 
 test "a position is read exactly" {
   expect parse_position("1.6") == 160_000_000_000_000_000_000

@@ -2,6 +2,7 @@
 import random
 import ./estimate { Fit, estimate }
 import ./helpers { Trial, position, usual }
+import ./input { Input }
 import ./ruler { Position }
 import ./search { Length, PitchRange }
 
@@ -60,14 +61,13 @@ test "a pitch and its half are both shown when both are in range" (
 }
 
 test "no scatter of holes gets a pitch whose half is in range" (scatter: Scatter, is_fine: Bool) {
-  if estimate(scatter.map(position), if is_fine { 0.0001 } else { 0.1 }, wide) is :chosen(fit) {
-    expect fit.pitch / 2.0 < wide.low
-  }
+  input = Input.of(scatter.map(position), if is_fine { 0.0001 } else { 0.1 }, wide)
+  if estimate(input) is :chosen(fit) { expect fit.pitch / 2.0 < wide.low }
 }
 
 test "the order of the positions doesn't matter" (scatter: Scatter) {
-  expect estimate(scatter.map(position), uncertainty, usual)
-    == estimate(scatter.sorted().map(position), uncertainty, usual)
+  expect estimate(Input.of(scatter.map(position), uncertainty, usual))
+    == estimate(Input.of(scatter.sorted().map(position), uncertainty, usual))
 }
 
 // Gives each hole of a 25-hole edge a normal error, and loses about a third of them.
@@ -86,7 +86,8 @@ test "ordinary edges get an answer, and its standard error is honest" {
   var rng = random.new(1), within_one = 0
   for _ in 0..300 {
     pitch = 1.25 + 0.9 * rng.float()
-    :chosen(fit) = estimate(noisy_edge(edit rng, pitch, 0.05), 0.05, usual) else panic("declined")
+    input = Input.of(noisy_edge(edit rng, pitch, 0.05), 0.05, usual)
+    :chosen(fit) = estimate(input) else panic("declined")
     expect fit.pitch.is_near(pitch, 4.0 * fit.pitch_error(0.05))
     if fit.pitch.is_near(pitch, fit.pitch_error(0.05)) { within_one += 1 }
   }

@@ -1,7 +1,8 @@
 // With --strays, sets the best reading against every pitch, with as many strays or more.
 import ./contest { Contest }
 import ./gap { has_floor }
-import ./reading { Input }
+import ./input { Input }
+import ./reading
 import ./search { Length, PitchRange }
 import ./survey { Survey }
 
@@ -40,9 +41,9 @@ spec fn StrayContest.is_unsound(self, pitch: Length) -> Bool {
 }
 
 spec fn StrayContest.is_past_noise(self, pitch: Length, strays: Int) -> Bool {
-  @input.edge_for(strays) returns _
-    and @input.edge_for(strays).noise_ceiling() returns _
-    and has_floor(@input.offsets, pitch, @input.edge_for(strays).noise_ceiling(), strays)
+  reading.edge_for(@input, strays) returns _
+    and reading.edge_for(@input, strays).noise_ceiling() returns _
+    and has_floor(@input.offsets, pitch, reading.edge_for(@input, strays).noise_ceiling(), strays)
 }
 
 spec fn StrayContest.is_past_margin(self, pitch: Length) -> Bool {
@@ -51,11 +52,13 @@ spec fn StrayContest.is_past_margin(self, pitch: Length) -> Bool {
 
 fn StrayContest.is_far(self, pitch: Length) -> Bool { @contest.edge.is_far(@contest.best, pitch) }
 
-fn StrayContest.margin_ceiling(self) -> F64 { @input.edge_for(@fewest).near_ceiling(@contest.best) }
+fn StrayContest.margin_ceiling(self) -> F64 {
+  reading.edge_for(@input, @fewest).near_ceiling(@contest.best)
+}
 
 // Returns each zone's rival, widest first.
 pub fn StrayContest.rivals(self, surveys: [Survey]) -> List<Rival> {
-  proved require 0 <= @fewest <= @most and @input.has_surveys(surveys, @most)
+  proved require 0 <= @fewest <= @most and reading.has_surveys(@input, surveys, @most)
 
   claim every rival in result { @input.range.has(rival.pitch) }
   claim if result.is_empty() { @has_no_rival() }
@@ -75,7 +78,7 @@ pub fn StrayContest.rivals(self, surveys: [Survey]) -> List<Rival> {
 
 // Takes the zone's best reading, at the fewest strays that let any fit, if that's a rival.
 fn StrayContest.rival_in(self, zone: PitchRange, surveys: [Survey]) -> Rival? {
-  proved require 0 <= @fewest <= @most and @input.has_surveys(surveys, @most)
+  proved require 0 <= @fewest <= @most and reading.has_surveys(@input, surveys, @most)
 
   claim if result is some(rival) { zone.has(rival.pitch) }
   claim if result is none { @is_clear(zone) }
@@ -92,7 +95,7 @@ fn StrayContest.rival_in(self, zone: PitchRange, surveys: [Survey]) -> Rival? {
     }
 
     // The margin only counts for a reading that sets aside as many as the best.
-    edge = @input.edge_for(strays)
+    edge = reading.edge_for(@input, strays)
     ceiling = if strays == @fewest { edge.far_ceiling(@contest.best) } else { edge.noise_ceiling() }
     found = surveys[strays].best_in(zone, ceiling)
     if found.squares >= ceiling { continue }

@@ -1,6 +1,7 @@
 // The estimate when some of the positions may be false: the best reading, set against the others.
 import ./estimate { Estimate, Fit, estimate }
-import ./reading { Best, Input }
+import ./input { Input }
+import ./reading { Best }
 import ./stray_contest { StrayContest }
 import ./ruler { Position }
 import ./search { Length, PitchRange }
@@ -25,7 +26,7 @@ spec fn is_well_formed(found: Estimate, range: PitchRange) -> Bool {
 // Whether `fit` is `best` with its strays marked. So it's sound, it's what would be chosen if they
 // were deleted, and no reading with as many strays or more is its rival.
 spec fn stands_alone(input: Input, best: Best, most: Allowance, fit: Fit) -> Bool {
-  input.is_sound(best)
+  reading.is_sound(input, best)
     and best.alone is :chosen(_)
     and identical(fit, Fit { ..best.fit, strays: fit.strays })
     and fit.strays.map(stray => stray.index) == best.aside
@@ -34,32 +35,25 @@ spec fn stands_alone(input: Input, best: Best, most: Allowance, fit: Fit) -> Boo
     and contest_with_strays(input, best, most).has_no_rival()
 }
 
-pub fn estimate_with_strays(
-  positions: [Position],
-  uncertainty: Length,
-  range: PitchRange,
-  most: Allowance,
-) -> Estimate {
-  claim if most == 0 { identical(result, estimate(positions, uncertainty, range)) }
-  claim (result is :unusable(:too_few_to_keep)) == (most > 0 and positions.size < most + 4)
-  claim is_well_formed(result, range)
+pub fn estimate_with_strays(input: Input, most: Allowance) -> Estimate {
+  claim if most == 0 { identical(result, estimate(input)) }
+  claim (result is :unusable(:too_few_to_keep)) == (most > 0 and input.offsets.size < most + 4)
+  claim is_well_formed(result, input.range)
 
   // The plain estimate is given only if no reading is sound.
   claim if most > 0 and result is :chosen(fit) {
-    input = Input.of(positions, uncertainty, range)
     if sound_estimate(input, most) is none {
-      identical(result, estimate(positions, uncertainty, range))
+      identical(result, estimate(input))
     } else {
       any best: Best { stands_alone(input, best, most, fit) }
     }
   }
 
-  if most == 0 { return estimate(positions, uncertainty, range) }
-  if positions.size < most + least_kept { return :unusable(:too_few_to_keep) }
-  if not search.is_searchable(ruler.offsets(positions), range) { return :unusable(:too_long) }
+  if most == 0 { return estimate(input) }
+  if input.offsets.size < most + least_kept { return :unusable(:too_few_to_keep) }
+  if not search.is_searchable(input.offsets, input.range) { return :unusable(:too_long) }
 
-  sound_estimate(Input.of(positions, uncertainty, range), most)
-    else estimate(positions, uncertainty, range)
+  sound_estimate(input, most) else estimate(input)
 }
 
 // Returns none if no reading is sound.
@@ -72,9 +66,9 @@ fn sound_estimate(input: Input, most: Allowance) -> Estimate? {
     any best: Best { stands_alone(input, best, most, fit) }
   }
 
-  surveys = input.surveys(most)
+  surveys = reading.surveys(input, most)
   for survey in surveys {
-    match input.best_in(survey) {
+    match reading.best_reading(input, survey) {
       :sound(best) => return judge(input, best, most, surveys)
       :one_hole => return :unusable(:one_hole)
       :unsound => {}
@@ -85,30 +79,32 @@ fn sound_estimate(input: Input, most: Allowance) -> Estimate? {
 }
 
 fn judge(input: Input, best: Best, most: Allowance, surveys: [Survey]) -> Estimate {
-  proved require input.is_sound(best)
+  proved require reading.is_sound(input, best)
     and best.aside.size <= most
-    and input.has_surveys(surveys, most)
+    and reading.has_surveys(input, surveys, most)
 
   claim is_well_formed(result, input.range) and result is not :unusable(_)
   claim if result is :chosen(fit) { stands_alone(input, best, most, fit) }
 
   others = contest_with_strays(input, best, most).rivals(surveys)
   if not others.is_empty() {
-    fits = others.map(rival => input.fit_at(rival.pitch, rival.strays))
-    return :tied(input.marked(best.fit, best.aside), fits)
+    fits = others.map(rival => reading.fit_at(input, rival.pitch, rival.strays))
+    return :tied(reading.marked(input, best.fit, best.aside), fits)
   }
 
   // A tie of the kept positions alone should have given a rival. This keeps that, and so the rule
   // for a pitch's half, from resting on floats.
   match best.alone {
-    :tied(first, fits) =>
-      :tied(input.marked(first, best.aside), fits.map(fit => input.marked(fit, best.aside)))
-    else => :chosen(input.marked(best.fit, best.aside))
+    :tied(first, fits) => :tied(
+      reading.marked(input, first, best.aside),
+      fits.map(fit => reading.marked(input, fit, best.aside)),
+    )
+    else => :chosen(reading.marked(input, best.fit, best.aside))
   }
 }
 
 fn contest_with_strays(input: Input, best: Best, most: Allowance) -> StrayContest {
-  contest = input.contest(best.fit.candidate(), best.aside)
+  contest = reading.contest_of(input, best.fit.candidate(), best.aside)
   StrayContest { input, contest, fewest: best.aside.size, most }
 }
 
@@ -123,12 +119,11 @@ pub proof fn strays_ignore_the_zero(
 ) {
   require ruler.is_shifted(positions, shifted, shift)
 
-  claim if estimate_with_strays(positions, uncertainty, range, most) returns before {
-    if estimate_with_strays(shifted, uncertainty, range, most) returns after {
+  claim if estimate_with_strays(Input.of(positions, uncertainty, range), most) returns before {
+    if estimate_with_strays(Input.of(shifted, uncertainty, range), most) returns after {
       identical(before, after)
     }
   }
 
-  ruler.offsets_ignore_the_zero(positions, shifted, shift)
-  ruler.from_lowest_ignores_the_zero(positions, shifted, shift)
+  input.input_ignores_the_zero(positions, shifted, shift, uncertainty, range)
 }

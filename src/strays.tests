@@ -1,4 +1,4 @@
-import ./helpers { Trial, usual }
+import ./helpers { Trial }
 
 // Returns each pitch that the user would see, to the micrometer, and the indexes of its strays.
 fn readings(trial: Trial) -> List<(F64, List<Int>)> {
@@ -40,7 +40,7 @@ test "a nearer pitch doesn't tie by setting aside more" {
 
 test "if no reading is sound, the estimate is the one without strays" {
   edge = each("0 1.6 2.1 3.2 4.8 6.4 7 8 9.6", "5 5.2 5.3 5.4 5.5")
-  expect Trial(edge, most: 1).estimate() == estimate(ruler.parse_positions(edge), 0.03, usual)
+  expect Trial(edge, most: 1).estimate() == estimate(Trial(edge).input())
 }
 
 test "it takes four positions more than may be set aside" {

@@ -4,6 +4,7 @@
 import random
 import ./estimate { Fit }
 import ./helpers { found_fits, position }
+import ./input { Input }
 import ./model { least_squares }
 import ./search { Length, PitchRange }
 import ./strays { Allowance, estimate_with_strays }
@@ -119,10 +120,10 @@ fn Case.is_right(self, best: Line, fits: [Fit], fit: Fit) -> Bool {
 
 // Expects the estimate to be the model's, and returns its fits if a reading is sound.
 fn Case.check(self) -> List<Fit> {
-  positions = @micrometers.map(position)
-  result = estimate_with_strays(positions, @uncertainty, @range, @most)
+  input = Input.of(@micrometers.map(position), @uncertainty, @range)
+  result = estimate_with_strays(input, @most)
   best = @best() else {
-    expect result == estimate.estimate(positions, @uncertainty, @range)
+    expect result == estimate.estimate(input)
     return []
   }
 
