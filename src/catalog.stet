@@ -8,7 +8,7 @@ const fraction_signs: List<Text> = ["", "¼", "½", "¾"]
 pub fn line(fit: Fit, uncertainty: Length) -> Text {
   (low, high) = bounds(fit.gauge(), fit.gauge_error(uncertainty))
   values = if low == high { value_text(low) } else { "{value_text(low)} to {value_text(high)}" }
-  strays = if fit.strays.is_empty() { "" } else { ", {fit.strays.size} set aside" }
+  strays = if fit.aside.is_empty() { "" } else { ", {fit.aside.size} set aside" }
   "perf {values}{strays}\n"
 }
 

@@ -15,20 +15,14 @@ const gauge_length = 20.0  // A gauge counts the holes in two centimeters.
 // shows.
 pub const rounding_room = 1e-12
 
-// A position that's set aside.
-pub data Stray {
-  index: Int,     // among all the positions, in order along the edge
-  residual: F64,  // from the nearest ideal hole
-}
-
-// All but `strays` goes by the kept positions alone.
+// All but `aside` goes by the kept positions alone.
 pub data Fit {
   pitch: Length,
   squares: Squares,
   holes: List<Hole>,  // in order along the edge
   chi_square: F64,
   is_within_noise: Bool,
-  strays: List<Stray> = [],
+  aside: List<Int> = [],  // the indexes of the strays among all the positions, in rising order
 }
 
 pub table Problem | message: LogLine {

@@ -25,6 +25,7 @@ pub fn Input.of(positions: [Position], uncertainty: Length, range: PitchRange) -
 pub fn Input.without(self, aside: [Int]) -> Input {
   claim identical(result.uncertainty, @uncertainty) and identical(result.range, @range)
 
+  if aside.is_empty() { return self }
   distances = ruler.from_lowest(arcs.without(@distances, aside))
   Input { distances, offsets: ruler.offsets(distances), uncertainty: @uncertainty, range: @range }
 }

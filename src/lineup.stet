@@ -17,13 +17,9 @@ const half_a_hole = 0.499999999
 pub fn rows(input: Input, best: Fit, rivals: [Fit]) -> List<Fit> {
   claim if not rivals.is_empty() { result.size >= 2 }
   claim every fit in result { fit.pitch <= result[0].pitch }
-  claim is_permutation(result, rival_rows(input, contest_of(input, best), rivals) + [best])
+  claim is_permutation(result, rival_rows(input, reading.contest_of(input, best), rivals) + [best])
 
-  (rival_rows(input, contest_of(input, best), rivals) + [best]).sorted_by(fit => -fit.pitch)
-}
-
-fn contest_of(input: Input, best: Fit) -> Contest {
-  reading.contest_of(input, best.candidate(), best.strays.map(stray => stray.index))
+  (rival_rows(input, reading.contest_of(input, best), rivals) + [best]).sorted_by(fit => -fit.pitch)
 }
 
 // Returns the rivals' rows, by fewest strays and then lowest chi-square.
@@ -43,7 +39,7 @@ fn rival_rows(input: Input, contest: Contest, rivals: [Fit]) -> List<Fit> {
   without_repeats(
     input,
     contest.edge.span,
-    moved.sorted_by(fit => (fit.strays.size, fit.chi_square)),
+    moved.sorted_by(fit => (fit.aside.size, fit.chi_square)),
   )
 }
 
@@ -52,7 +48,7 @@ fn placed(input: Input, contest: Contest, rival: Fit) -> Fit {
   claim identical(result, rival)
     or (input.range.has(result.pitch)
       and contest.edge.is_distinct(contest.best, contest.reach, result.pitch)
-      and identical(result, reading.fit_at(input, result.pitch, rival.strays.size)))
+      and identical(result, reading.fit_at(input, result.pitch, rival.aside.size)))
 
   reached = refitted(input, rival)
   if contest.edge.is_distinct(contest.best, contest.reach, reached.pitch) { reached } else { rival }
@@ -64,11 +60,11 @@ fn placed(input: Input, contest: Contest, rival: Fit) -> Fit {
 fn refitted(input: Input, start: Fit) -> Fit {
   claim identical(result, start)
     or (input.range.has(result.pitch)
-      and identical(result, reading.fit_at(input, result.pitch, start.strays.size)))
+      and identical(result, reading.fit_at(input, result.pitch, start.aside.size)))
 
   var fit = start
   while search.least_squares_pitch(fit.holes, fit.pitch) is some(pitch) {
-    next = reading.fit_at(input, input.range.nearest(pitch), start.strays.size)
+    next = reading.fit_at(input, input.range.nearest(pitch), start.aside.size)
     rounding = circle.rounding(fit.holes.size, search.span(input.offsets), fit.squares)
     if next.squares >= fit.squares - rounding { break }
     fit = next
@@ -182,6 +178,6 @@ fn stands_for(input: Input, span: Span, fit: Fit, pitch: Length) -> Bool {
   claim if result { is_near(span, fit.pitch, pitch) }
 
   reach =
-    reading.edge_for(input, fit.strays.size).reach(fit.candidate(), search.place_spread(fit.holes))
+    reading.edge_for(input, fit.aside.size).reach(fit.candidate(), search.place_spread(fit.holes))
   is_near(span, fit.pitch, pitch) and (pitch - fit.pitch).abs() < reach
 }

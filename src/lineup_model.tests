@@ -32,7 +32,7 @@ fn Case.points(self) -> List<F64> { @micrometers.map(at => F64(at) / 1000.0) }
 
 fn Case.reading(self, fit: Fit) -> Reading {
   var points = @points()
-  for stray in reverse fit.strays { _ = points.remove(stray.index) }
+  for index in reverse fit.aside { _ = points.remove(index) }
   Reading { pitch: fit.pitch, points, places: fit.holes.map(hole => F64(hole.place)) }
 }
 

@@ -37,7 +37,7 @@ fn Sample.random(edit rng: random.Rng) -> Sample {
 // Returns the trial with the fit's strays deleted, and without --strays.
 fn Trial.kept_by(self, fit: Fit) -> Trial {
   var positions = @positions
-  for stray in reverse fit.strays { _ = positions.remove(stray.index) }
+  for index in reverse fit.aside { _ = positions.remove(index) }
   Trial { ..self, positions, most: 0 }
 }
 
@@ -64,9 +64,9 @@ test "a chosen pitch has the figures of the unmarked positions, and needs each s
   for _ in 0..5 {
     trial = Sample.random(edit rng).trial
     :chosen(fit) = trial.estimate() else continue
-    expect trial.kept_by(fit).estimate() == :chosen(Fit { ..fit, strays: [] })
-    if not fit.strays.is_empty() {
-      expect not best_fit(Trial { ..trial, most: fit.strays.size - 1 }.estimate()).is_within_noise
+    expect trial.kept_by(fit).estimate() == :chosen(Fit { ..fit, aside: [] })
+    if not fit.aside.is_empty() {
+      expect not best_fit(Trial { ..trial, most: fit.aside.size - 1 }.estimate()).is_within_noise
     }
   }
 }
@@ -79,5 +79,6 @@ test "neither the ruler's zero nor the order changes the strays" (seed: u32, shi
   var positions = trial.positions.map(at => Position(at + i128(shift) * 99_999_999_999_999_999_999))
   rng.shuffle(edit positions)
   moved = Trial { ..trial, positions }
+  expect moved.input() == trial.input()
   expect moved.estimate() == trial.estimate() and moved.shown() == trial.shown()
 }

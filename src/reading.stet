@@ -4,14 +4,13 @@
 // of the rest, just as if the strays had been deleted.
 import ./arcs
 import ./contest { Contest }
-import ./estimate { Estimate, Fit, Stray, describe, estimate }
+import ./estimate { Estimate, Fit, describe, estimate }
 import ./input { Input }
-import ./search { Candidate, Length }
+import ./search { Length }
 import ./survey { Survey }
 import ./verdict { Edge }
 
 pub data Best {
-  aside: List<Int>,  // the indexes of the strays
   fit: Fit,
   alone: Estimate,  // what the kept positions give by themselves, which includes `fit`
 }
@@ -22,11 +21,12 @@ pub type Finding = sound(Best) | one_hole | unsound
 pub spec fn is_sound(input: Input, best: Best) -> Bool {
   best.fit.is_within_noise
     and input.range.has(best.fit.pitch)
-    and input.without(best.aside) returns _
-    and estimate(input.without(best.aside)) returns _
-    and identical(estimate(input.without(best.aside)), best.alone)
+    and input.without(best.fit.aside) returns _
+    and estimate(input.without(best.fit.aside)) returns _
+    and identical(estimate(input.without(best.fit.aside)), best.alone)
     and match best.alone {
-      :chosen(fit) => identical(fit, best.fit) and not input.range.has(fit.pitch / 2.0)
+      :chosen(fit) => identical(Fit { ..fit, aside: best.fit.aside }, best.fit)
+        and not input.range.has(fit.pitch / 2.0)
       :tied(first, rivals) => input.range.has(first.pitch)
         and not rivals.is_empty()
         and every rival in rivals { input.range.has(rival.pitch) }
@@ -54,14 +54,16 @@ pub fn edge_for(input: Input, strays: Int) -> Edge {
 }
 
 // What's far from a reading and what's distinct from it go by its kept positions.
-pub fn contest_of(input: Input, best: Candidate, aside: [Int]) -> Contest {
-  kept = input.without(aside).offsets
-  Contest.of(kept, Edge.of(kept, input.uncertainty), input.range, best)
+pub fn contest_of(input: Input, best: Fit) -> Contest {
+  kept = input.without(best.aside).offsets
+  Contest.of(kept, Edge.of(kept, input.uncertainty), input.range, best.candidate())
 }
 
 // Returns the survey's reading with the lowest chi-square, if that's sound.
 pub fn best_reading(input: Input, survey: Survey) -> Finding {
-  claim if result is :sound(best) { is_sound(input, best) and best.aside.size == survey.strays }
+  claim if result is :sound(best) {
+    is_sound(input, best) and best.fit.aside.size == survey.strays
+  }
 
   ceiling = edge_for(input, survey.strays).noise_ceiling()
   found = survey.best_in(input.range, ceiling)
@@ -78,7 +80,7 @@ pub fn best_reading(input: Input, survey: Survey) -> Finding {
   }
 
   // The ceiling has room for rounding, so the kept positions' own chi-square decides.
-  if fit.is_within_noise { :sound(Best { aside, fit, alone }) } else { :unsound }
+  if fit.is_within_noise { :sound(Best { fit: Fit { ..fit, aside }, alone }) } else { :unsound }
 }
 
 // Returns the figures of the reading that sets aside the `strays` positions that fit `pitch` worst.
@@ -87,19 +89,12 @@ pub fn fit_at(input: Input, pitch: Length, strays: Int) -> Fit {
 
   aside = arcs.worst(input.offsets, pitch, strays)
   kept = input.without(aside).offsets
-  marked(input, describe(kept, Edge.of(kept, input.uncertainty), search.score(kept, pitch)), aside)
+  Fit { ..describe(kept, Edge.of(kept, input.uncertainty), search.score(kept, pitch)), aside }
 }
 
-// Adds the strays to a fit of the other positions.
-pub fn marked(input: Input, fit: Fit, aside: [Int]) -> Fit {
-  claim identical(result, Fit { ..fit, strays: result.strays })
-  claim result.strays.map(stray => stray.index) == aside
-
-  first_ideal = arcs.without(input.offsets, aside)[0] - fit.holes[0].residual
-  strays = aside.map(index => {
-    distance = input.offsets[index] - first_ideal
-    Stray { index, residual: distance - (distance / fit.pitch).round() * fit.pitch }
-  })
-
-  Fit { ..fit, strays }
+// Returns how far the stray at `index` is from the fit's nearest ideal hole.
+pub fn stray_residual(input: Input, fit: Fit, index: Int) -> F64 {
+  first_ideal = arcs.without(input.offsets, fit.aside)[0] - fit.holes[0].residual
+  past = input.offsets[index] - first_ideal
+  past - (past / fit.pitch).round() * fit.pitch
 }

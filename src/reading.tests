@@ -7,14 +7,14 @@ test "a nick is set aside, and the fit is that of the other positions" {
   expect input.finding(0) is :unsound
   :sound(best) = input.finding(1) else panic("nothing fits")
   deleted = Trial("10.02 11.58 13.21 16.43 17.98 22.81 24.38 26.01")
-  expect best.aside == [5] and deleted.estimate() == :chosen(best.fit)
+  expect best.fit.aside == [5] and deleted.estimate() == :chosen(Fit { ..best.fit, aside: [] })
 }
 
 test "a stray's residual is from the nearest ideal hole, even before the first" {
   input = Trial("-2.1 0 1.6 3.2 3.9 4.8 6.4").input()
   :sound(best) = input.finding(2) else panic("nothing fits")
-  strays = marked(input, best.fit, best.aside).strays
-  expect strays.map(stray => (stray.index, stray.residual.round_to(9))) == [(0, -0.5), (4, 0.7)]
+  expect best.fit.aside.map(index => (index, stray_residual(input, best.fit, index).round_to(9)))
+    == [(0, -0.5), (4, 0.7)]
 }
 
 test "a reading has the noise limit of its kept positions" {

@@ -3,6 +3,7 @@ import unicode
 import ./circle
 import ./estimate { Fit, rounding_room }
 import ./input { Input }
+import ./reading
 import ./ruler { Position }
 import ./strays { Allowance }
 
@@ -34,7 +35,7 @@ pub fn Report.chosen(self, fit: Fit) -> Text {
   pitch_error = rounded_up(fit.pitch_error(@input.uncertainty), @length_places())
   gauge_error = rounded_up(fit.gauge_error(@input.uncertainty), @gauge_places())
   strays_line = if @counts_strays([fit]) {
-    "Strays        {fit.strays.size} set aside\n"
+    "Strays        {fit.aside.size} set aside\n"
   } else {
     ""
   }
@@ -176,7 +177,7 @@ fn Report.pitch_table(self, fits: [Fit]) -> Text {
       @length(fit.pitch),
       @gauge(fit.gauge()),
       "{circle.count_missing(fit.holes)}",
-      "{fit.strays.size}",
+      "{fit.aside.size}",
       @length(fit.rms_residual()),
       chi_square_text(fit),
     ])
@@ -207,11 +208,11 @@ fn Report.residual_table(self, fits: [Fit]) -> Text {
 
 // Returns the hole and the residual of the position that's at `index` along the edge.
 fn Report.hole_cells(self, fit: Fit, index: Int) -> List<Text> {
-  if fit.strays.first_where(stray => stray.index == index) is some(stray) {
-    return ["stray", with_sign(stray.residual, @length_places())]
+  if fit.aside.has(index) {
+    return ["stray", with_sign(reading.stray_residual(@input, fit, index), @length_places())]
   }
 
-  hole = fit.holes[index - fit.strays.count(stray => stray.index < index)]
+  hole = fit.holes[index - fit.aside.count(stray => stray < index)]
   ["{hole.place + 1}", with_sign(hole.residual, @length_places())]
 }
 

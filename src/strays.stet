@@ -23,14 +23,13 @@ spec fn is_well_formed(found: Estimate, range: PitchRange) -> Bool {
   }
 }
 
-// Whether `fit` is `best` with its strays marked. So it's sound, it's what would be chosen if they
-// were deleted, and no reading with as many strays or more is its rival.
+// Whether `fit` is that of `best`. So it's sound, it's what would be chosen if its strays were
+// deleted, and no reading with as many strays or more is its rival.
 spec fn stands_alone(input: Input, best: Best, most: Allowance, fit: Fit) -> Bool {
   reading.is_sound(input, best)
     and best.alone is :chosen(_)
-    and identical(fit, Fit { ..best.fit, strays: fit.strays })
-    and fit.strays.map(stray => stray.index) == best.aside
-    and best.aside.size <= most
+    and identical(fit, best.fit)
+    and best.fit.aside.size <= most
     and contest_with_strays(input, best, most) returns _
     and contest_with_strays(input, best, most).has_no_rival()
 }
@@ -80,7 +79,7 @@ fn sound_estimate(input: Input, most: Allowance) -> Estimate? {
 
 fn judge(input: Input, best: Best, most: Allowance, surveys: [Survey]) -> Estimate {
   proved require reading.is_sound(input, best)
-    and best.aside.size <= most
+    and best.fit.aside.size <= most
     and reading.has_surveys(input, surveys, most)
 
   claim is_well_formed(result, input.range) and result is not :unusable(_)
@@ -89,23 +88,23 @@ fn judge(input: Input, best: Best, most: Allowance, surveys: [Survey]) -> Estima
   others = contest_with_strays(input, best, most).rivals(surveys)
   if not others.is_empty() {
     fits = others.map(rival => reading.fit_at(input, rival.pitch, rival.strays))
-    return :tied(reading.marked(input, best.fit, best.aside), fits)
+    return :tied(best.fit, fits)
   }
 
   // A tie of the kept positions alone should have given a rival. This keeps that, and so the rule
   // for a pitch's half, from resting on floats.
   match best.alone {
-    :tied(first, fits) => :tied(
-      reading.marked(input, first, best.aside),
-      fits.map(fit => reading.marked(input, fit, best.aside)),
-    )
-    else => :chosen(reading.marked(input, best.fit, best.aside))
+    :tied(first, fits) => :tied(Fit { ..first, aside: best.fit.aside }, fits.map(fit => Fit {
+      ..fit,
+      aside: best.fit.aside,
+    }))
+    else => :chosen(best.fit)
   }
 }
 
 fn contest_with_strays(input: Input, best: Best, most: Allowance) -> StrayContest {
-  contest = reading.contest_of(input, best.fit.candidate(), best.aside)
-  StrayContest { input, contest, fewest: best.aside.size, most }
+  contest = reading.contest_of(input, best.fit)
+  StrayContest { input, contest, fewest: best.fit.aside.size, most }
 }
 
 // Moving the ruler's zero changes nothing in the estimate, including which positions are set aside.

@@ -2,7 +2,7 @@ import ./helpers { Trial }
 
 // Returns each pitch that the user would see, to the micrometer, and the indexes of its strays.
 fn readings(trial: Trial) -> List<(F64, List<Int>)> {
-  trial.shown().map(fit => (fit.pitch.round_to(3), fit.strays.map(stray => stray.index)))
+  trial.shown().map(fit => (fit.pitch.round_to(3), fit.aside))
 }
 
 test "no more are set aside than it takes" {
@@ -61,6 +61,6 @@ test "one hole and too long an edge are refused, as they are without strays" {
 test "the best reading is the lowest of its kept positions' tie, whichever that tie names" {
   edge = "8.872 3.558 1.782 14.083 5.298 7.055 5.288"
   fits = Trial(edge, 0.05, low: 0.7, most: 1).shown()
-  expect fits.map(fit => (fit.pitch.round_to(4), fit.strays.size))
+  expect fits.map(fit => (fit.pitch.round_to(4), fit.aside.size))
     == [(1.7589, 0), (0.9121, 1), (0.8795, 0)]
 }

@@ -54,7 +54,7 @@ fn Case.noise_limit(self, strays: Int) -> F64 {
 data Line { strays: Int, chi_square: F64 }
 
 fn Line.matches(self, fit: Fit) -> Bool {
-  fit.strays.size == @strays and fit.chi_square.is_near(@chi_square, 1e-6)
+  fit.aside.size == @strays and fit.chi_square.is_near(@chi_square, 1e-6)
 }
 
 fn Case.best(self) -> Line? {
@@ -90,7 +90,7 @@ fn Case.rival(self, best: Line, low: F64, high: F64, far_end: F64?) -> Line? {
 // Returns the best and each zone's rival if `fit` is the best reading, widest pitch first.
 fn Case.table_around(self, best: Line, fit: Fit) -> List<Line> {
   var kept = @points()
-  for stray in reverse fit.strays { _ = kept.remove(stray.index) }
+  for index in reverse fit.aside { _ = kept.remove(index) }
   span = kept[kept.size - 1] - kept[0]
 
   // These are the pitches that put a whole number of holes and a half more along the kept edge.
@@ -143,6 +143,6 @@ test "the model's cases have every kind of outcome" {
   var rng = random.new(5)
   outcomes = List.filled_by(150, _ => Case.random(edit rng).check())
   expect outcomes.count(fits => fits.is_empty()) >= 10
-  expect outcomes.count(fits => fits.size == 1 and not fits[0].strays.is_empty()) >= 10
-  expect outcomes.count(fits => fits.any(fit => fit.strays.size != fits[0].strays.size)) >= 10
+  expect outcomes.count(fits => fits.size == 1 and not fits[0].aside.is_empty()) >= 10
+  expect outcomes.count(fits => fits.any(fit => fit.aside.size != fits[0].aside.size)) >= 10
 }
