@@ -32,7 +32,13 @@ pub table Problem | message: LogLine {
   too_long        | "the edge is over 100,000 times the smallest pitch, which is too much to search"
 }
 
-pub type Estimate = chosen(Fit) | tied(best: Fit, rivals: List<Fit>) | unusable(Problem)
+pub data Tie {
+  best: Fit,
+  rivals: List<Fit>,  // as they were found, widest first
+  contest: Contest,   // what's far and what's distinct from the best
+}
+
+pub type Estimate = chosen(Fit) | tied(Tie) | unusable(Problem)
 
 pub fn Fit.gauge(self) -> F64 { gauge_length / @pitch }
 
@@ -49,9 +55,16 @@ pub fn Fit.gauge_error(self, uncertainty: Length) -> F64 {
 
 pub fn Fit.candidate(self) -> Candidate { Candidate { pitch: @pitch, squares: @squares } }
 
+// Returns this tie of some kept positions as one of the whole input, where `aside` are the others.
+pub fn Tie.with_aside(self, aside: [Int]) -> Tie {
+  rivals = @rivals.map(rival => Fit { ..rival, aside })
+  Tie { best: Fit { ..@best, aside }, rivals, contest: @contest }
+}
+
 // Whether the residuals and the chi-square are the ones that these holes have at the fit's pitch.
 spec fn Fit.is_of(self, offsets: [F64], edge: Edge) -> Bool {
-  is_scored(offsets, @candidate(), 0)
+  @aside.is_empty()
+    and is_scored(offsets, @candidate(), 0)
     and identical(@holes, circle.wrap(offsets, @pitch))
     and identical(@chi_square, edge.chi_square(@candidate()))
     and @is_within_noise == edge.is_within_noise(@candidate())
@@ -96,18 +109,18 @@ pub fn estimate(input: Input) -> Estimate {
     }
   }
 
-  claim if result is :tied(first, others) {
+  claim if result is :tied(tie) {
     edge = Edge.of(measured, input.uncertainty)
-    first.is_of(measured, edge)
-      and not others.is_empty()
-      and every fit in others { input.range.has(fit.pitch) and fit.is_of(measured, edge) }
+    tie.best.is_of(measured, edge)
+      and not tie.rivals.is_empty()
+      and every fit in tie.rivals { input.range.has(fit.pitch) and fit.is_of(measured, edge) }
   }
 
   // A tie is the best pitch in the whole range and its rivals, with none left out.
-  claim if result is :tied(first, others) {
-    contest =
-      Contest.of(measured, Edge.of(measured, input.uncertainty), input.range, first.candidate())
-    is_whole_tie(measured, contest, others.map(fit => fit.candidate()))
+  claim if result is :tied(tie) {
+    edge = Edge.of(measured, input.uncertainty)
+    identical(tie.contest, Contest.of(measured, edge, input.range, tie.best.candidate()))
+      and is_whole_tie(measured, tie.contest, tie.rivals.map(fit => fit.candidate()))
   }
 
   // Positions are refused only for the reason that's given.
@@ -138,7 +151,7 @@ pub fn estimate(input: Input) -> Estimate {
     :tied(_, rivals) => {
       fits = rivals.map(rival => describe(offsets, edge, rival))
       prove identical(fits.map(fit => fit.candidate()), rivals)
-      :tied(describe(offsets, edge, best), fits)
+      :tied(Tie { best: describe(offsets, edge, best), rivals: fits, contest })
     }
   }
 }

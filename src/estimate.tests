@@ -38,7 +38,7 @@ test "a long tear ties the counts of holes across it, unless the measurements ar
 
 test "a repeated position is a new measurement, so a list that's given twice may settle a tie" {
   edge = "0 1.6 32 33.6"
-  expect Trial(edge, 0.022).estimate() is :tied(_, _)
+  expect Trial(edge, 0.022).estimate() is :tied(_)
   :chosen(once) = Trial(edge, 0.01).estimate() else panic("no pitch")
   :chosen(twice) = Trial("{edge} {edge}", 0.022).estimate() else panic("no pitch")
   expect twice.pitch_error(0.022).is_near(once.pitch_error(0.022) / (2.0).sqrt(), 1e-12)

@@ -18,15 +18,15 @@ pub fn position(micrometers: Int) -> Position { i128(micrometers) * 100_000_000_
 pub fn best_fit(found: Estimate) -> Fit {
   match found {
     :chosen(fit) => fit
-    :tied(best, _) => best
+    :tied(tie) => tie.best
     :unusable(problem) => panic("the edge was refused: {problem.message}")
   }
 }
 
 // Returns the best pitch and any rivals as they were found, widest first.
 pub fn found_fits(found: Estimate) -> List<Fit> {
-  :tied(best, rivals) = found else return [best_fit(found)]
-  (rivals + [best]).sorted_by(fit => -fit.pitch)
+  :tied(tie) = found else return [best_fit(found)]
+  (tie.rivals + [tie.best]).sorted_by(fit => -fit.pitch)
 }
 
 // Whether the uncertainty explains these errors of true holes, as it does on nearly every edge.
@@ -63,8 +63,8 @@ pub fn Trial.estimate(self) -> Estimate { estimate_with_strays(@input(), @most) 
 // Returns what a user would see: the one chosen pitch, or a tie's rows.
 pub fn Trial.shown(self) -> List<Fit> {
   found = @estimate()
-  :tied(best, rivals) = found else return [best_fit(found)]
-  lineup.rows(@input(), best, rivals)
+  :tied(tie) = found else return [best_fit(found)]
+  lineup.rows(@input(), tie)
 }
 
 // Returns the pitches that are shown, rounded to that many places.

@@ -4,7 +4,7 @@
 // beyond it, and that dip may give another rival there.
 import ./circle
 import ./contest { Contest }
-import ./estimate { Fit }
+import ./estimate { Fit, Tie }
 import ./input { Input }
 import ./reading
 import ./search { Length }
@@ -14,12 +14,12 @@ import ./verdict { Span }
 const half_a_hole = 0.499999999
 
 // Returns the best reading and one row for each other pitch, widest first.
-pub fn rows(input: Input, best: Fit, rivals: [Fit]) -> List<Fit> {
-  claim if not rivals.is_empty() { result.size >= 2 }
+pub fn rows(input: Input, tie: Tie) -> List<Fit> {
+  claim if not tie.rivals.is_empty() { result.size >= 2 }
   claim every fit in result { fit.pitch <= result[0].pitch }
-  claim is_permutation(result, rival_rows(input, reading.contest_of(input, best), rivals) + [best])
+  claim is_permutation(result, rival_rows(input, tie.contest, tie.rivals) + [tie.best])
 
-  (rival_rows(input, reading.contest_of(input, best), rivals) + [best]).sorted_by(fit => -fit.pitch)
+  (rival_rows(input, tie.contest, tie.rivals) + [tie.best]).sorted_by(fit => -fit.pitch)
 }
 
 // Returns the rivals' rows, by fewest strays and then lowest chi-square.

@@ -121,10 +121,10 @@ fn Case.check(self) -> Outcome {
     most: @most,
   }
 
-  :tied(first, others) = trial.estimate() else return Outcome {}
-  best = @reading(first)
+  :tied(tie) = trial.estimate() else return Outcome {}
+  best = @reading(tie.best)
   var outcome = Outcome {}, rivals = List<Reading>()
-  for found in others.map(fit => @reading(fit)) {
+  for found in tie.rivals.map(fit => @reading(fit)) {
     reached = @refitted(found)
     if reached.matches(found) {
       rivals.push(found)

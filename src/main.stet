@@ -77,17 +77,14 @@ fn main() -> u8 {
     }
   }
 
-  claim before lineup.rows(used, first, others) {
+  claim before lineup.rows(used, listed) {
     any estimate_with_strays(given, _) returned found {
-      found is :tied(best, rivals)
-        and identical(best, first)
-        and identical(rivals, others)
-        and identical(used, given)
+      found is :tied(tie) and identical(tie, listed) and identical(given, used)
     }
   }
 
   claim before Report.tied(_, shown) {
-    any lineup.rows(_, _, _) returned fits { identical(fits, shown) }
+    any lineup.rows(_, _) returned fits { identical(fits, shown) }
   }
 
   claim before catalog.line(shown, uncertainty) {
@@ -114,7 +111,7 @@ fn main() -> u8 {
     any estimate_with_strays(_, _) returned found {
       match found {
         :chosen(fit) => if fit.is_within_noise { exit is :chosen } else { exit is :poor_fit }
-        :tied(_, _) => exit is :tied
+        :tied(_) => exit is :tied
         :unusable(_) => false
       }
     }
@@ -144,7 +141,7 @@ fn main() -> u8 {
       print(catalog.line(fit, options.uncertainty), :chosen)
     }
     :chosen(fit) => print(page.chosen(fit), if fit.is_within_noise { :chosen } else { :poor_fit })
-    :tied(best, rivals) => print(page.tied(lineup.rows(input, best, rivals)), :tied)
+    :tied(tie) => print(page.tied(lineup.rows(input, tie)), :tied)
     :unusable(problem) => refuse(:bad_input, problem.message)
   }
 }

@@ -4,7 +4,7 @@
 // of the rest, just as if the strays had been deleted.
 import ./arcs
 import ./contest { Contest }
-import ./estimate { Estimate, Fit, describe, estimate }
+import ./estimate { Estimate, Fit, Tie, describe, estimate }
 import ./input { Input }
 import ./search { Length }
 import ./survey { Survey }
@@ -27,11 +27,19 @@ pub spec fn is_sound(input: Input, best: Best) -> Bool {
     and match best.alone {
       :chosen(fit) => identical(Fit { ..fit, aside: best.fit.aside }, best.fit)
         and not input.range.has(fit.pitch / 2.0)
-      :tied(first, rivals) => input.range.has(first.pitch)
-        and not rivals.is_empty()
-        and every rival in rivals { input.range.has(rival.pitch) }
+      :tied(tie) =>
+        tie.best.aside.is_empty() and is_well_formed_tie(input.without(best.fit.aside), tie)
       :unusable(_) => false
     }
+}
+
+// Whether there's a rival, each pitch is in the range, and the contest is the best reading's own.
+pub spec fn is_well_formed_tie(input: Input, tie: Tie) -> Bool {
+  input.range.has(tie.best.pitch)
+    and not tie.rivals.is_empty()
+    and (every rival in tie.rivals { input.range.has(rival.pitch) })
+    and contest_of(input, tie.best) returns _
+    and identical(tie.contest, contest_of(input, tie.best))
 }
 
 // Whether there's a survey for each count of strays, from none to `most`.
@@ -73,14 +81,22 @@ pub fn best_reading(input: Input, survey: Survey) -> Finding {
   alone = estimate(input.without(aside))
   fit = match alone {
     :chosen(chosen) => chosen
-    :tied(first, rivals) =>
-      (rivals + [first]).min_by(tied => (tied.squares, -tied.pitch)) else panic("a tie has pitches")
+    :tied(tie) => lowest_scoring(tie)
     :unusable(:one_hole) => return :one_hole
     :unusable(_) => panic("enough positions are kept, and they span no more than they all do")
   }
 
   // The ceiling has room for rounding, so the kept positions' own chi-square decides.
   if fit.is_within_noise { :sound(Best { fit: Fit { ..fit, aside }, alone }) } else { :unsound }
+}
+
+// Returns the tie's pitch with the lowest score, or the widest of those that score the same.
+//
+// That needn't be `tie.best`, which is the lowest only to within rounding. A pitch and its half
+// differ by no more than that, so either may be a hair under the other. What's far is measured from
+// the best reading, so taking `tie.best` here would change the rows of some ties.
+fn lowest_scoring(tie: Tie) -> Fit {
+  (tie.rivals + [tie.best]).min_by(fit => (fit.squares, -fit.pitch)) else panic("a tie has pitches")
 }
 
 // Returns the figures of the reading that sets aside the `strays` positions that fit `pitch` worst.

@@ -1,10 +1,10 @@
 // The estimate when some of the positions may be false: the best reading, set against the others.
-import ./estimate { Estimate, Fit, estimate }
+import ./estimate { Estimate, Fit, Tie, estimate }
 import ./input { Input }
 import ./reading { Best }
-import ./stray_contest { StrayContest }
 import ./ruler { Position }
 import ./search { Length, PitchRange }
+import ./stray_contest { StrayContest }
 import ./survey { Survey }
 
 // How many of the positions may be false.
@@ -12,13 +12,11 @@ pub type Allowance = Int where 0 <= it <= 3
 
 const least_kept = 4
 
-// Whether each pitch is in the range, a chosen one's half isn't, and a tie has a rival.
-spec fn is_well_formed(found: Estimate, range: PitchRange) -> Bool {
+// Whether a chosen pitch is in the range and its half isn't, or a tie is well formed.
+spec fn is_well_formed(input: Input, found: Estimate) -> Bool {
   match found {
-    :chosen(fit) => range.has(fit.pitch) and not range.has(fit.pitch / 2.0)
-    :tied(best, others) => range.has(best.pitch)
-      and not others.is_empty()
-      and every fit in others { range.has(fit.pitch) }
+    :chosen(fit) => input.range.has(fit.pitch) and not input.range.has(fit.pitch / 2.0)
+    :tied(tie) => reading.is_well_formed_tie(input, tie)
     :unusable(_) => true
   }
 }
@@ -37,7 +35,7 @@ spec fn stands_alone(input: Input, best: Best, most: Allowance, fit: Fit) -> Boo
 pub fn estimate_with_strays(input: Input, most: Allowance) -> Estimate {
   claim if most == 0 { identical(result, estimate(input)) }
   claim (result is :unusable(:too_few_to_keep)) == (most > 0 and input.offsets.size < most + 4)
-  claim is_well_formed(result, input.range)
+  claim is_well_formed(input, result)
 
   // The plain estimate is given only if no reading is sound.
   claim if most > 0 and result is :chosen(fit) {
@@ -58,7 +56,7 @@ pub fn estimate_with_strays(input: Input, most: Allowance) -> Estimate {
 // Returns none if no reading is sound.
 fn sound_estimate(input: Input, most: Allowance) -> Estimate? {
   claim if result is some(found) {
-    is_well_formed(found, input.range) and found is not :unusable(:too_few_to_keep)
+    is_well_formed(input, found) and found is not :unusable(:too_few_to_keep)
   }
 
   claim if result is some(:chosen(fit)) {
@@ -82,24 +80,18 @@ fn judge(input: Input, best: Best, most: Allowance, surveys: [Survey]) -> Estima
     and best.fit.aside.size <= most
     and reading.has_surveys(input, surveys, most)
 
-  claim is_well_formed(result, input.range) and result is not :unusable(_)
+  claim is_well_formed(input, result) and result is not :unusable(_)
   claim if result is :chosen(fit) { stands_alone(input, best, most, fit) }
 
-  others = contest_with_strays(input, best, most).rivals(surveys)
-  if not others.is_empty() {
-    fits = others.map(rival => reading.fit_at(input, rival.pitch, rival.strays))
-    return :tied(best.fit, fits)
+  readings = contest_with_strays(input, best, most)
+  rivals = readings.rivals(surveys).map(rival => reading.fit_at(input, rival.pitch, rival.strays))
+  if not rivals.is_empty() {
+    return :tied(Tie { best: best.fit, rivals, contest: readings.contest })
   }
 
   // A tie of the kept positions alone should have given a rival. This keeps that, and so the rule
   // for a pitch's half, from resting on floats.
-  match best.alone {
-    :tied(first, fits) => :tied(Fit { ..first, aside: best.fit.aside }, fits.map(fit => Fit {
-      ..fit,
-      aside: best.fit.aside,
-    }))
-    else => :chosen(best.fit)
-  }
+  if best.alone is :tied(tie) { :tied(tie.with_aside(best.fit.aside)) } else { :chosen(best.fit) }
 }
 
 fn contest_with_strays(input: Input, best: Best, most: Allowance) -> StrayContest {
