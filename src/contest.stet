@@ -1,13 +1,8 @@
-// Sets the best pitch against all the others in the range.
-//
-// The claims here are about every pitch, and not just those that were tried. They say that a pitch
-// is ruled out when it has a floor (`has_floor`). That scores stay above their floors is only
-// tested.
+// Sets the best pitch against another: whether that's far, whether it's distinct, and whether it's
+// a rival.
 import ./circle
-import ./gap { has_floor }
-import ./search { Candidate, Length, PitchRange, is_scored }
-import ./survey { Survey, is_passed_over }
-import ./verdict { Edge, Verdict }
+import ./noise { Edge }
+import ./search { Candidate, Length, PitchRange, Squares }
 
 pub data Contest { edge: Edge, range: PitchRange, best: Candidate, reach: F64 }
 
@@ -16,111 +11,59 @@ pub fn Contest.of(offsets: [F64], edge: Edge, range: PitchRange, best: Candidate
   Contest { edge, range, best, reach: edge.reach(best, place_spread) }
 }
 
-// Whether every distinct pitch in the range is ruled out.
-pub spec fn Contest.has_no_rival(self, offsets: [F64]) -> Bool {
-  every pitch: Length {
-    if @is_contender(pitch) { has_floor(offsets, pitch, @edge.ceiling(@best, pitch), 0) }
+// Returns the pitch that puts `extra` and a half more holes along the edge than the best does. If
+// that would leave next to no holes, no pitch is wide enough.
+pub fn Contest.border(self, extra: Int) -> F64 {
+  holes = @edge.span / @best.pitch + (F64(extra) + 0.5)
+  if holes >= 1e-20 { @edge.span / holes } else { F64.infinity() }
+}
+
+// Returns the widest of the narrower pitches that are far.
+pub fn Contest.narrow_border(self) -> F64 { @border(0) }
+
+// Returns the narrowest of the wider pitches that are far.
+pub fn Contest.wide_border(self) -> F64 { @border(-1) }
+
+// Whether `pitch` puts at least half a hole more or fewer along the edge than the best does.
+pub fn Contest.is_far(self, pitch: Length) -> Bool {
+  // These bounds cover every edge that can be searched, and that has two different positions.
+  claim if 1e-20 <= @edge.span <= 1e12 and @edge.span / @best.pitch <= 100_001.0 {
+    extra = (@edge.span / pitch - @edge.span / @best.pitch).abs()
+    if result { extra >= 0.499999 } else { extra <= 0.500001 }
+  }
+
+  spec holes = @edge.span / @best.pitch
+  proof division_turns_order_around(@edge.span, holes + 0.5, pitch)
+  proof division_turns_order_around(@edge.span, holes + -0.5, pitch)
+  prove @narrow_border() == @edge.span / (holes + 0.5) or not (1e-20 <= @edge.span <= 1e12)
+  pitch <= @narrow_border() or pitch >= @wide_border()
+}
+
+proof fn division_turns_order_around(span: F64, holes: F64, pitch: Length) {
+  claim if 1e-20 <= span <= 1e12 and 1e-20 <= holes <= 100_002.0 and pitch <= span / holes {
+    span / pitch >= holes - 1e-9
+  }
+
+  claim if 1e-20 <= span <= 1e12 and 1e-20 <= holes <= 100_002.0 and pitch >= span / holes {
+    span / pitch <= holes + 1e-9
   }
 }
 
-// Whether every distinct pitch in the range is ruled out, or is covered by one of `rivals`.
-pub spec fn Contest.has_every_rival(self, offsets: [F64], rivals: [Candidate]) -> Bool {
-  every pitch: Length {
-    if @is_contender(pitch) {
-      has_floor(offsets, pitch, @edge.ceiling(@best, pitch), 0)
-        or any other in rivals { @covers(offsets, other, pitch) }
-    }
-  }
+// A nearer pitch can be distinct too. A hole that's about midway between two ideal ones may be
+// taken for either, and each choice pulls the pitch its own way.
+pub fn Contest.is_distinct(self, pitch: Length) -> Bool {
+  @is_far(pitch) or pitch <= @best.pitch - @reach or pitch >= @best.pitch + @reach
 }
 
-// Whether there's a rival to the best, and nothing but rivals.
-pub spec fn Contest.is_real_tie(self, rivals: [Candidate]) -> Bool {
-  not rivals.is_empty() and every other in rivals { @is_rival(other) }
+// Returns the sum of squares under which `pitch`, if it's distinct, fits as well as the best.
+pub fn Contest.ceiling(self, pitch: Length) -> Squares {
+  claim @edge.near_ceiling(@best) <= result <= @edge.far_ceiling(@best)
+
+  (near, far) = (@edge.near_ceiling(@best), @edge.far_ceiling(@best))
+  if @is_far(pitch) { far } else { near }
 }
 
-// The half always fits as well, since every ideal hole of a pitch is also one of its half's.
-spec fn Contest.is_rival(self, other: Candidate) -> Bool {
-  @edge.is_rival(@best, @reach, other) or other.pitch == @best.pitch / 2.0
-}
-
-spec fn Contest.is_contender(self, pitch: Length) -> Bool {
-  @range.has(pitch) and @edge.is_distinct(@best, @reach, pitch)
-}
-
-// Whether `other` is in the same zone as `pitch`, is judged no more strictly, and is no worse
-// unless `pitch` is ruled out.
-spec fn Contest.covers(self, offsets: [F64], other: Candidate, pitch: Length) -> Bool {
-  (any zone in @edge.rival_zones(@best, @reach, @range) {
-    zone.has(pitch) and zone.has(other.pitch)
-  })
-    and @edge.ceiling(@best, pitch) <= @edge.ceiling(@best, other.pitch)
-    and is_passed_over(offsets, pitch, other, @edge.ceiling(@best, pitch), 0)
-}
-
-pub fn Contest.judge(self, survey: Survey) -> Verdict {
-  proved require survey.strays == 0
-
-  claim @edge.far_ceiling(@best) returns _
-  claim if result is :chosen(best) { identical(best, @best) and @has_no_rival(survey.offsets) }
-  claim if @range.has(@best.pitch / 2.0) { result is :tied(_, _) }
-  claim if result is :tied(best, rivals) {
-    identical(best, @best)
-      and @is_real_tie(rivals)
-      and @has_every_rival(survey.offsets, rivals)
-      and every rival in rivals {
-        @range.has(rival.pitch) and is_scored(survey.offsets, rival, 0)
-      }
-  }
-
-  zone_bests = @zone_bests(survey)
-  match verdict.decide(@edge, @best, @reach, zone_bests) {
-    :tied(_, rivals) => {
-      proof dropping_losers_keeps_every_rival(self, survey.offsets, zone_bests, rivals)
-      :tied(@best, rivals)
-    }
-    // The half's zone should have given a rival. This keeps that rule from resting on floats.
-    :chosen(_) if @range.has(@best.pitch / 2.0) => {
-      rivals: List<Candidate> = [search.score(survey.offsets, @best.pitch / 2.0)]
-      proof dropping_losers_keeps_every_rival(self, survey.offsets, zone_bests, [])
-      :tied(@best, rivals)
-    }
-    :chosen(_) => :chosen(@best)
-  }
-}
-
-proof fn dropping_losers_keeps_every_rival(
-  contest: Contest,
-  offsets: [F64],
-  zone_bests: [Candidate],
-  rivals: [Candidate],
-) {
-  require every pitch: Length {
-    if contest.is_contender(pitch) {
-      any other in zone_bests { contest.covers(offsets, other, pitch) }
-    }
-  }
-
-  require every other in zone_bests {
-    rivals.has(other) or other.squares >= contest.edge.ceiling(contest.best, other.pitch)
-  }
-
-  claim contest.has_every_rival(offsets, rivals)
-}
-
-// Returns the best pitch of each rival zone.
-fn Contest.zone_bests(self, survey: Survey) -> List<Candidate> {
-  proved require survey.strays == 0
-
-  claim every other in result {
-    @is_contender(other.pitch) and is_scored(survey.offsets, other, 0)
-  }
-
-  claim every pitch: Length {
-    if @is_contender(pitch) {
-      any other in result { @covers(survey.offsets, other, pitch) }
-    }
-  }
-
-  ceiling = @edge.far_ceiling(@best)  // This is the higher one, so it serves for every zone.
-  @edge.rival_zones(@best, @reach, @range).map(zone => survey.best_in(zone, ceiling))
+// Whether `other` is a distinct pitch whose residuals can't be told apart from those of the best.
+pub fn Contest.is_rival(self, other: Candidate) -> Bool {
+  @is_distinct(other.pitch) and other.squares < @ceiling(other.pitch)
 }

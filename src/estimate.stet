@@ -3,10 +3,11 @@ import ./circle { Hole }
 import ./contest { Contest }
 import ./gap { has_floor }
 import ./input { Input }
+import ./noise { Edge }
 import ./ruler { Position }
 import ./search { Candidate, Length, PitchRange, Squares, is_scored }
 import ./survey { Survey }
-import ./verdict { Edge }
+import ./verdict { has_every_rival, has_no_rival, is_real_tie }
 
 const gauge_length = 20.0  // A gauge counts the holes in two centimeters.
 
@@ -80,8 +81,8 @@ spec fn is_best(offsets: [F64], range: PitchRange, best: Candidate) -> Bool {
 // Whether the contest's pitch is the best, and these are its rivals, with none left out.
 spec fn is_whole_tie(offsets: [F64], contest: Contest, rivals: [Candidate]) -> Bool {
   is_best(offsets, contest.range, contest.best)
-    and contest.is_real_tie(rivals)
-    and contest.has_every_rival(offsets, rivals)
+    and is_real_tie(contest, rivals)
+    and has_every_rival(contest, offsets, rivals)
 }
 
 // Estimates from all the positions, with none set aside.
@@ -93,7 +94,7 @@ pub fn estimate(input: Input) -> Estimate {
     edge = Edge.of(measured, input.uncertainty)
     fit.is_of(measured, edge)
       and is_best(measured, input.range, fit.candidate())
-      and Contest.of(measured, edge, input.range, fit.candidate()).has_no_rival(measured)
+      and has_no_rival(Contest.of(measured, edge, input.range, fit.candidate()), measured)
   }
 
   claim if result is :chosen(fit) { not input.range.has(fit.pitch / 2.0) }
@@ -143,21 +144,19 @@ pub fn estimate(input: Input) -> Estimate {
 
   edge = Edge.of(offsets, uncertainty)
   contest = Contest.of(offsets, edge, range, best)
-  match contest.judge(survey) {
-    :chosen(_) => {
-      proof no_rival_is_out_of_reach(offsets, contest)
-      :chosen(describe(offsets, edge, best))
-    }
-    :tied(_, rivals) => {
-      fits = rivals.map(rival => describe(offsets, edge, rival))
-      prove identical(fits.map(fit => fit.candidate()), rivals)
-      :tied(Tie { best: describe(offsets, edge, best), rivals: fits, contest })
-    }
+  rivals = verdict.find_rivals(contest, survey)
+  if rivals.is_empty() {
+    proof no_rival_is_out_of_reach(offsets, contest)
+    return :chosen(describe(offsets, edge, best))
   }
+
+  fits = rivals.map(rival => describe(offsets, edge, rival))
+  prove identical(fits.map(fit => fit.candidate()), rivals)
+  :tied(Tie { best: describe(offsets, edge, best), rivals: fits, contest })
 }
 
 proof fn no_rival_is_out_of_reach(offsets: [F64], contest: Contest) {
-  require contest.has_no_rival(offsets) and contest.edge.far_ceiling(contest.best) returns _
+  require has_no_rival(contest, offsets) and contest.edge.far_ceiling(contest.best) returns _
 
   claim every pitch: Length {
     if contest.range.has(pitch)
@@ -218,7 +217,7 @@ pub proof fn missing_holes_never_stretch(input: Input, true_pitch: Length) {
   // noise can explain.
   claim if estimate(input) returns :chosen(fit) {
     edge = Edge.of(input.offsets, input.uncertainty)
-    not edge.is_far(fit.candidate(), true_pitch)
+    not Contest.of(input.offsets, edge, input.range, fit.candidate()).is_far(true_pitch)
       or has_floor(
         input.offsets,
         true_pitch,
@@ -231,8 +230,9 @@ pub proof fn missing_holes_never_stretch(input: Input, true_pitch: Length) {
     prove fit.pitch / 2.0 <= fit.pitch <= input.range.high
     prove fit.pitch / 2.0 < input.range.low
     edge = Edge.of(input.offsets, input.uncertainty)
-    prove Contest.of(input.offsets, edge, input.range, fit.candidate()).has_no_rival(input.offsets)
-    prove if edge.is_far(fit.candidate(), true_pitch) {
+    contest = Contest.of(input.offsets, edge, input.range, fit.candidate())
+    prove has_no_rival(contest, input.offsets)
+    prove if contest.is_far(true_pitch) {
       has_floor(input.offsets, true_pitch, edge.far_ceiling(fit.candidate()), 0)
     }
   }

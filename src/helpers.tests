@@ -4,11 +4,11 @@ import ./catalog
 import ./estimate { Estimate, Fit }
 import ./input { Input }
 import ./lineup
+import ./noise { Edge }
 import ./report { Report }
 import ./ruler { Position }
 import ./search { Length, PitchRange }
 import ./strays { Allowance, estimate_with_strays }
-import ./verdict { Edge }
 
 pub const usual = PitchRange { low: 1.2, high: 2.2 }
 

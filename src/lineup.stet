@@ -6,9 +6,9 @@ import ./circle
 import ./contest { Contest }
 import ./estimate { Fit, Tie }
 import ./input { Input }
+import ./noise { Span }
 import ./reading
 import ./search { Length }
-import ./verdict { Span }
 
 // Round positions can put two pitches exactly half a hole apart, so this has room for rounding.
 const half_a_hole = 0.499999999
@@ -47,11 +47,11 @@ fn rival_rows(input: Input, contest: Contest, rivals: [Fit]) -> List<Fit> {
 fn placed(input: Input, contest: Contest, rival: Fit) -> Fit {
   claim identical(result, rival)
     or (input.range.has(result.pitch)
-      and contest.edge.is_distinct(contest.best, contest.reach, result.pitch)
+      and contest.is_distinct(result.pitch)
       and identical(result, reading.fit_at(input, result.pitch, rival.aside.size)))
 
   reached = refitted(input, rival)
-  if contest.edge.is_distinct(contest.best, contest.reach, reached.pitch) { reached } else { rival }
+  if contest.is_distinct(reached.pitch) { reached } else { rival }
 }
 
 // Goes to the pitch in the range that best fits the reading's own holes. If they're numbered or set

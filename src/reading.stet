@@ -6,9 +6,9 @@ import ./arcs
 import ./contest { Contest }
 import ./estimate { Estimate, Fit, Tie, describe, estimate }
 import ./input { Input }
+import ./noise { Edge }
 import ./search { Length }
 import ./survey { Survey }
-import ./verdict { Edge }
 
 pub data Best {
   fit: Fit,

@@ -5,6 +5,7 @@ import ./input { Input }
 import ./reading
 import ./search { Length, PitchRange }
 import ./survey { Survey }
+import ./zones { is_zone_for, rival_zones }
 
 pub data Rival { pitch: Length, strays: Int }
 
@@ -15,11 +16,9 @@ pub data StrayContest { input: Input, contest: Contest, fewest: Int, most: Int }
 // Whether every distinct pitch in the range is ruled out.
 pub spec fn StrayContest.has_no_rival(self) -> Bool {
   every pitch: Length {
-    if @input.range.has(pitch) {
-      (if @is_far(pitch) { @is_unsound(pitch) })
-        and if @contest.edge.is_distinct(@contest.best, @contest.reach, pitch) {
-          @is_past_margin(pitch)
-        }
+    if @contest.range.has(pitch) {
+      (if @contest.is_far(pitch) { @is_unsound(pitch) })
+        and if @contest.is_distinct(pitch) { @is_past_margin(pitch) }
     }
   }
 }
@@ -29,9 +28,7 @@ spec fn StrayContest.is_clear(self, zone: PitchRange) -> Bool {
   every pitch: Length {
     if zone.has(pitch) {
       @is_past_margin(pitch)
-        and if @is_far(pitch) and @contest.edge.is_zone_for(@contest.best, zone, pitch) {
-          @is_unsound(pitch)
-        }
+        and if @contest.is_far(pitch) and is_zone_for(@contest, zone, pitch) { @is_unsound(pitch) }
     }
   }
 }
@@ -50,8 +47,6 @@ spec fn StrayContest.is_past_margin(self, pitch: Length) -> Bool {
   has_floor(@input.offsets, pitch, @margin_ceiling(), @fewest)
 }
 
-fn StrayContest.is_far(self, pitch: Length) -> Bool { @contest.edge.is_far(@contest.best, pitch) }
-
 fn StrayContest.margin_ceiling(self) -> F64 {
   reading.edge_for(@input, @fewest).near_ceiling(@contest.best)
 }
@@ -60,10 +55,10 @@ fn StrayContest.margin_ceiling(self) -> F64 {
 pub fn StrayContest.rivals(self, surveys: [Survey]) -> List<Rival> {
   proved require 0 <= @fewest <= @most and reading.has_surveys(@input, surveys, @most)
 
-  claim every rival in result { @input.range.has(rival.pitch) }
+  claim every rival in result { @contest.range.has(rival.pitch) }
   claim if result.is_empty() { @has_no_rival() }
 
-  zones = @contest.edge.rival_zones(@contest.best, @contest.reach, @input.range)
+  zones = rival_zones(@contest)
   var rivals = List<Rival>()
   for at, zone in zones {
     invariant if rivals.is_empty() {
@@ -101,7 +96,7 @@ fn StrayContest.rival_in(self, zone: PitchRange, surveys: [Survey]) -> Rival? {
     if found.squares >= ceiling { continue }
 
     is_within_margin = strays == @fewest and found.squares < @margin_ceiling()
-    if not (is_within_margin or @is_far(found.pitch)) { return none }
+    if not (is_within_margin or @contest.is_far(found.pitch)) { return none }
     return Rival { pitch: found.pitch, strays }
   }
 
