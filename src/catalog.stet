@@ -1,5 +1,6 @@
 // Gives a gauge as a catalog prints it: to the nearest quarter, or as two if the ± leaves doubt.
-import ./estimate { Fit, rounding_room }
+import ./estimate { Fit }
+import ./rounding { rounding_room }
 import ./search { Length }
 
 const fraction_signs: List<Text> = ["", "¼", "½", "¾"]

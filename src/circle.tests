@@ -1,3 +1,5 @@
+import ./numbering
+
 type Hundredths = Int where 0 <= it <= 4000
 type Points = List<Hundredths> where 1 <= it.size <= 12
 type PitchHundredths = Int where 20 <= it <= 400
@@ -8,7 +10,7 @@ test "missing holes leave no residual" {
   holes = wrap([0.0, 1.5, 6.0, 7.5, 15.0], 1.5)
   expect holes.map(hole => hole.place) == [0, 1, 4, 5, 10]
   expect sum_of_squares(holes) == 0.0
-  expect count_missing(holes) == 6
+  expect numbering.count_missing(holes) == 6
 }
 
 test "a cluster that straddles the circle's zero stays whole" {
@@ -22,33 +24,7 @@ test "a cluster that straddles the circle's zero stays whole" {
 test "a hole that was measured twice hides no missing one" {
   holes = wrap([0.0, 0.01, 4.0], 2.0)
   expect holes.map(hole => hole.place) == [0, 0, 2]
-  expect count_missing(holes) == 1
-}
-
-test "an end hole is lone if its gap is more than half the edge" {
-  (offsets, lone) = each<(List<F64>, Int?)>(
-    ([0.0, 1.0, 2.0, 3.0, 7.0], 7),
-    ([0.0, 1.0, 2.0, 3.0, 6.0], none),
-    ([0.0, 4.0, 5.0, 6.0, 7.0], 0),
-    ([0.0, 3.0, 4.0, 5.0, 6.0], none),
-    ([0.0, 1.0, 3.0], 3),
-    ([0.0, 1.0, 9.0, 10.0], none),
-    ([0.0, 1.0, 9.0, 9.01], 9),
-    ([0.0, 0.01, 9.0, 9.01], none),
-  )
-  expect lone_place(wrap(offsets, 1.0)) == lone
-}
-
-test "the stride is the largest number that divides every gap between three or more holes" {
-  (offsets, stride) = each<(List<F64>, Int?)>(
-    ([0.0, 2.0, 4.0], 2),
-    ([0.0, 4.0, 10.0], 2),
-    ([0.0, 6.0, 18.0, 18.01], 6),
-    ([0.0, 6.0, 10.0, 15.0], none),
-    ([0.0, 2.0, 4.0, 5.0], none),
-    ([0.0, 0.01, 4.0, 4.01], none),
-  )
-  expect largest_stride(wrap(offsets, 1.0)) == stride
+  expect numbering.count_missing(holes) == 1
 }
 
 test "residuals are distances to the nearest hole of one evenly spaced edge" (

@@ -1,13 +1,14 @@
 // Sets the best pitch against another: whether that's far, whether it's distinct, and whether it's
 // a rival.
 import ./circle
+import ./line_fit
 import ./noise { Edge }
 import ./search { Candidate, Length, PitchRange, Squares }
 
 pub data Contest { edge: Edge, range: PitchRange, best: Candidate, reach: F64 }
 
 pub fn Contest.of(offsets: [F64], edge: Edge, range: PitchRange, best: Candidate) -> Contest {
-  place_spread = search.place_spread(circle.wrap(offsets, best.pitch))
+  place_spread = line_fit.place_spread(circle.wrap(offsets, best.pitch))
   Contest { edge, range, best, reach: edge.reach(best, place_spread) }
 }
 

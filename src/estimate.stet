@@ -3,6 +3,7 @@ import ./circle { Hole }
 import ./contest { Contest }
 import ./gap { has_floor }
 import ./input { Input }
+import ./line_fit
 import ./noise { Edge }
 import ./ruler { Position }
 import ./search { Candidate, Length, PitchRange, Squares, is_scored }
@@ -10,11 +11,6 @@ import ./survey { Survey }
 import ./verdict { has_every_rival, has_no_rival, is_real_tie }
 
 const gauge_length = 20.0  // A gauge counts the holes in two centimeters.
-
-// Floats put a gauge or an error off by a few times 1e-15 of itself, which matters when its true
-// value is just where a rounding turns. This share covers that, and is far less than a report
-// shows.
-pub const rounding_room = 1e-12
 
 // All but `aside` goes by the kept positions alone.
 pub data Fit {
@@ -47,7 +43,7 @@ pub fn Fit.rms_residual(self) -> F64 { (circle.sum_of_squares(@holes) / F64(@hol
 
 // Returns the standard error of the pitch, which is that of a least-squares slope.
 pub fn Fit.pitch_error(self, uncertainty: Length) -> F64 {
-  uncertainty / search.place_spread(@holes).sqrt()
+  uncertainty / line_fit.place_spread(@holes).sqrt()
 }
 
 pub fn Fit.gauge_error(self, uncertainty: Length) -> F64 {
@@ -102,7 +98,7 @@ pub fn estimate(input: Input) -> Estimate {
   // Its ± can be believed: past its reach, nothing is within 9 of its chi-square.
   claim if result is :chosen(fit) {
     reach =
-      Edge.of(measured, input.uncertainty).reach(fit.candidate(), search.place_spread(fit.holes))
+      Edge.of(measured, input.uncertainty).reach(fit.candidate(), line_fit.place_spread(fit.holes))
     every pitch: Length {
       if input.range.has(pitch) and (pitch <= fit.pitch - reach or pitch >= fit.pitch + reach) {
         has_floor(measured, pitch, fit.squares + 9.0 * (input.uncertainty * input.uncertainty), 0)

@@ -11,7 +11,7 @@
 // score.
 import math
 import ./arcs
-import ./circle
+import ./rounding { score_rounding }
 import ./search { Candidate }
 
 pub data Gap { narrow: Candidate, wide: Candidate }
@@ -31,7 +31,7 @@ pub fn Extent.of(offsets: [F64]) -> Extent {
   Extent { hole_count: offsets.size, span: search.span(offsets), spread }
 }
 
-fn Extent.rounding(self, squares: F64) -> F64 { circle.rounding(@hole_count, @span, squares) }
+fn Extent.rounding(self, squares: F64) -> F64 { score_rounding(@hole_count, @span, squares) }
 
 // Returns the floor, and the pitch at which it's lowest. No score in the gap is under the floor by
 // more than twice its rounding. The floor is raised by that much, or a search would chase noise.

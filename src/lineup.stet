@@ -2,12 +2,13 @@
 //
 // Each zone gives its own rival. So one may be at a border, on the side of a dip whose bottom lies
 // beyond it, and that dip may give another rival there.
-import ./circle
 import ./contest { Contest }
 import ./estimate { Fit, Tie }
 import ./input { Input }
+import ./line_fit
 import ./noise { Span }
 import ./reading
+import ./rounding { score_rounding }
 import ./search { Length }
 
 // Round positions can put two pitches exactly half a hole apart, so this has room for rounding.
@@ -63,9 +64,9 @@ fn refitted(input: Input, start: Fit) -> Fit {
       and identical(result, reading.fit_at(input, result.pitch, start.aside.size)))
 
   var fit = start
-  while search.least_squares_pitch(fit.holes, fit.pitch) is some(pitch) {
+  while line_fit.least_squares_pitch(fit.holes, fit.pitch) is some(pitch) {
     next = reading.fit_at(input, input.range.nearest(pitch), start.aside.size)
-    rounding = circle.rounding(fit.holes.size, search.span(input.offsets), fit.squares)
+    rounding = score_rounding(fit.holes.size, search.span(input.offsets), fit.squares)
     if next.squares >= fit.squares - rounding { break }
     fit = next
   }
@@ -178,6 +179,6 @@ fn stands_for(input: Input, span: Span, fit: Fit, pitch: Length) -> Bool {
   claim if result { is_near(span, fit.pitch, pitch) }
 
   reach =
-    reading.edge_for(input, fit.aside.size).reach(fit.candidate(), search.place_spread(fit.holes))
+    reading.edge_for(input, fit.aside.size).reach(fit.candidate(), line_fit.place_spread(fit.holes))
   is_near(span, fit.pitch, pitch) and (pitch - fit.pitch).abs() < reach
 }

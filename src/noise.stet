@@ -1,5 +1,5 @@
 // What the uncertainty explains: the noise limit, and how much worse a score may be and still tie.
-import ./circle
+import ./rounding { score_rounding }
 import ./search { Candidate, Length, Squares }
 
 // A chi-square that's within this of the best one is less than three standard deviations worse.
@@ -36,7 +36,7 @@ pub fn Edge.is_within_noise(self, candidate: Candidate) -> Bool {
 // At a very fine uncertainty, rounding can outweigh the margin, so a ceiling has room for it in
 // both scores and in the search.
 fn Edge.with_room(self, squares: F64) -> Squares {
-  room: Squares = 4.0 * circle.rounding(@hole_count, @span, squares)
+  room: Squares = 4.0 * score_rounding(@hole_count, @span, squares)
   squares + room
 }
 

@@ -1,9 +1,11 @@
 // Words an estimate for the terminal.
 import unicode
-import ./circle
-import ./estimate { Fit, rounding_room }
+import ./estimate { Fit }
 import ./input { Input }
+import ./numbering
+import ./patterns
 import ./reading
+import ./rounding { rounding_room }
 import ./ruler { Position }
 import ./strays { Allowance }
 
@@ -18,17 +20,17 @@ pub data Report {
 
 pub fn Report.chosen(self, fit: Fit) -> Text {
   // A lone hole is always warned of, and no other is.
-  claim before lone_hole_warning(place) { circle.is_lone(fit.holes, place) }
+  claim before lone_hole_warning(place) { patterns.is_lone(fit.holes, place) }
   claim every place: Int {
-    if circle.is_lone(fit.holes, place) { result.contains(lone_hole_warning(place)) }
+    if patterns.is_lone(fit.holes, place) { result.contains(lone_hole_warning(place)) }
   }
 
   // So are holes that are all a multiple apart, by the largest such number.
   claim before Report.stride_warning(_, warned, stride) {
-    identical(warned, fit) and circle.is_largest_stride(fit.holes, stride)
+    identical(warned, fit) and patterns.is_largest_stride(fit.holes, stride)
   }
 
-  claim if (any stride: Int { circle.has_stride(fit.holes, stride) }) {
+  claim if (any stride: Int { patterns.has_stride(fit.holes, stride) }) {
     any Report.stride_warning(_, _, _) returned warning { result.contains(warning) }
   }
 
@@ -43,7 +45,7 @@ pub fn Report.chosen(self, fit: Fit) -> Text {
   summary = """
     Pitch         {@length(fit.pitch)} ± {pitch_error} mm
     Gauge         {@gauge(fit.gauge())} ± {gauge_error} holes in 2 cm
-    Holes         {circle.count_measured(fit.holes)} measured, {circle.count_missing(fit.holes)} missing
+    Holes         {numbering.count_measured(fit.holes)} measured, {numbering.count_missing(fit.holes)} missing
     {strays_line}RMS residual  {@length(fit.rms_residual())} mm
     Chi-square    {chi_square_text(fit)}
 
@@ -57,16 +59,16 @@ pub fn Report.chosen(self, fit: Fit) -> Text {
 
 // Returns a chosen pitch's warnings. Each ends with a newline.
 pub fn Report.warnings(self, fit: Fit) -> List<Text> {
-  claim before lone_hole_warning(place) { circle.is_lone(fit.holes, place) }
+  claim before lone_hole_warning(place) { patterns.is_lone(fit.holes, place) }
   claim every place: Int {
-    if circle.is_lone(fit.holes, place) { result.has(lone_hole_warning(place)) }
+    if patterns.is_lone(fit.holes, place) { result.has(lone_hole_warning(place)) }
   }
 
   claim before Report.stride_warning(_, warned, stride) {
-    identical(warned, fit) and circle.is_largest_stride(fit.holes, stride)
+    identical(warned, fit) and patterns.is_largest_stride(fit.holes, stride)
   }
 
-  claim if (any stride: Int { circle.has_stride(fit.holes, stride) }) {
+  claim if (any stride: Int { patterns.has_stride(fit.holes, stride) }) {
     any Report.stride_warning(_, _, _) returned warning { result.has(warning) }
   }
 
@@ -76,11 +78,11 @@ pub fn Report.warnings(self, fit: Fit) -> List<Text> {
     warnings.push(range_end_warning)
   }
 
-  if circle.largest_stride(fit.holes) is some(stride) {
+  if patterns.largest_stride(fit.holes) is some(stride) {
     warnings.push(@stride_warning(fit, stride))
   }
 
-  if circle.lone_place(fit.holes) is some(place) { warnings.push(lone_hole_warning(place)) }
+  if patterns.lone_place(fit.holes) is some(place) { warnings.push(lone_hole_warning(place)) }
   warnings
 }
 
@@ -176,7 +178,7 @@ fn Report.pitch_table(self, fits: [Fit]) -> Text {
     lines.push([
       @length(fit.pitch),
       @gauge(fit.gauge()),
-      "{circle.count_missing(fit.holes)}",
+      "{numbering.count_missing(fit.holes)}",
       "{fit.aside.size}",
       @length(fit.rms_residual()),
       chi_square_text(fit),

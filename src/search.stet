@@ -1,7 +1,6 @@
 // Tries pitches across the whole range, and scores each by how tightly the holes cluster.
-import math
 import ./arcs
-import ./circle { Hole }
+import ./circle
 
 // From one pitch of the scan to the next, the last hole slips at most 1/32 of a turn against the
 // first. That's close enough for the floors between steps to rule out nearly every gap at once.
@@ -93,22 +92,4 @@ pub spec fn is_scored(offsets: [F64], candidate: Candidate, strays: Int) -> Bool
   not offsets.is_empty()
     and score(offsets, candidate.pitch, strays) returns _
     and identical(score(offsets, candidate.pitch, strays), candidate)
-}
-
-// Returns the sum of the places' squared distances from their mean.
-pub fn place_spread(holes: [Hole]) -> F64 {
-  mean = mean_place(holes)
-  math.sum_of(holes, hole => (F64(hole.place) - mean).powi(2))
-}
-
-// Returns the pitch that best fits the holes as they're numbered, given their residuals at `pitch`.
-// It's none if they're all one hole, which fits every pitch alike.
-pub fn least_squares_pitch(holes: [Hole], pitch: Length) -> F64? {
-  (mean, spread) = (mean_place(holes), place_spread(holes))
-  if spread == 0.0 { return none }
-  pitch + math.sum_of(holes, hole => (F64(hole.place) - mean) * hole.residual) / spread
-}
-
-fn mean_place(holes: [Hole]) -> F64 {
-  math.sum_of(holes, hole => F64(hole.place)) / F64(holes.size)
 }
