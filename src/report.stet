@@ -10,7 +10,6 @@ import ./ruler { Position }
 import ./strays { Allowance }
 
 const max_residual_tables = 4  // More wouldn't fit side by side in 80 columns.
-const strays_column = 3        // in a tie's table of pitches
 
 pub data Report {
   input: read Input,
@@ -19,51 +18,45 @@ pub data Report {
 }
 
 pub fn Report.chosen(self, fit: Fit) -> Text {
-  // A lone hole is always warned of, and no other is.
-  claim before lone_hole_warning(place) { patterns.is_lone(fit.holes, place) }
-  claim every place: Int {
-    if patterns.is_lone(fit.holes, place) { result.contains(lone_hole_warning(place)) }
+  // The report has each of this pitch's warnings, and no others. `warnings` says which those are.
+  claim before Report.warnings(_, warned) { identical(warned, fit) }
+  claim any Report.warnings(_, _) returned warnings {
+    every warning in warnings { result.contains(warning) }
   }
 
-  // So are holes that are all a multiple apart, by the largest such number.
-  claim before Report.stride_warning(_, warned, stride) {
-    identical(warned, fit) and patterns.is_largest_stride(fit.holes, stride)
-  }
+  claim never uses lone_hole_warning except [Report.warnings]
+  claim never uses Report.stride_warning except [Report.warnings]
 
-  claim if (any stride: Int { patterns.has_stride(fit.holes, stride) }) {
-    any Report.stride_warning(_, _, _) returned warning { result.contains(warning) }
-  }
-
-  pitch_error = rounded_up(fit.pitch_error(@input.uncertainty), @length_places())
-  gauge_error = rounded_up(fit.gauge_error(@input.uncertainty), @gauge_places())
-  strays_line = if @counts_strays([fit]) {
-    "Strays        {fit.aside.size} set aside\n"
-  } else {
-    ""
-  }
-
-  summary = """
-    Pitch         {@length(fit.pitch)} ± {pitch_error} mm
-    Gauge         {@gauge(fit.gauge())} ± {gauge_error} holes in 2 cm
-    Holes         {numbering.count_measured(fit.holes)} measured, {numbering.count_missing(fit.holes)} missing
-    {strays_line}RMS residual  {@length(fit.rms_residual())} mm
-    Chi-square    {chi_square_text(fit)}
-
-    """
-
-  var sections: List<Text> = [summary]
+  var sections: List<Text> = [@summary(fit)]
   sections.append(@warnings(fit))
   sections.push(@residual_table([fit]))
   sections.join("\n")
 }
 
-// Returns a chosen pitch's warnings. Each ends with a newline.
+fn Report.summary(self, fit: Fit) -> Text {
+  pitch_error = rounded_up(fit.pitch_error(@input.uncertainty), @length_places())
+  gauge_error = rounded_up(fit.gauge_error(@input.uncertainty), @gauge_places())
+  (measured, missing) = (numbering.count_measured(fit.holes), numbering.count_missing(fit.holes))
+  var summary = ""
+  summary.add("Pitch         {@length(fit.pitch)} ± {pitch_error} mm\n")
+  summary.add("Gauge         {@gauge(fit.gauge())} ± {gauge_error} holes in 2 cm\n")
+  summary.add("Holes         {measured} measured, {missing} missing\n")
+  if @counts_strays([fit]) { summary.add("Strays        {fit.aside.size} set aside\n") }
+  summary.add("RMS residual  {@length(fit.rms_residual())} mm\n")
+  summary.add("Chi-square    {chi_square_text(fit)}\n")
+  summary
+}
+
+// Returns a chosen pitch's warnings, for its report or to go with its catalog line. Each ends with
+// a newline.
 pub fn Report.warnings(self, fit: Fit) -> List<Text> {
+  // A lone hole is always warned of, and no other is.
   claim before lone_hole_warning(place) { patterns.is_lone(fit.holes, place) }
   claim every place: Int {
     if patterns.is_lone(fit.holes, place) { result.has(lone_hole_warning(place)) }
   }
 
+  // So are holes that are all a multiple apart, by the largest such number.
   claim before Report.stride_warning(_, warned, stride) {
     identical(warned, fit) and patterns.is_largest_stride(fit.holes, stride)
   }
@@ -170,26 +163,32 @@ fn lone_hole_warning(place: Int) -> Text {
     """
 }
 
+// The columns of a tie's rows, from left to right.
+table Column   | heading: Str {
+  pitch        | "Pitch (mm)"
+  gauge        | "Gauge"
+  missing      | "Missing"
+  strays       | "Strays"
+  rms_residual | "RMS residual"
+  chi_square   | "Chi-square"
+}
+
 fn Report.pitch_table(self, fits: [Fit]) -> Text {
-  var lines: List<List<Text>> = [
-    ["Pitch (mm)", "Gauge", "Missing", "Strays", "RMS residual", "Chi-square"],
-  ]
-  for fit in fits {
-    lines.push([
-      @length(fit.pitch),
-      @gauge(fit.gauge()),
-      "{numbering.count_missing(fit.holes)}",
-      "{fit.aside.size}",
-      @length(fit.rms_residual()),
-      chi_square_text(fit),
-    ])
-  }
-
-  if not @counts_strays(fits) {
-    for edit line in lines { _ = line.remove(strays_column) }
-  }
-
+  columns = Column.all.filter(column => column != :strays or @counts_strays(fits))
+  var lines: List<List<Text>> = [columns.map(column => copy column.heading)]
+  for fit in fits { lines.push(columns.map(column => @pitch_cell(fit, column))) }
   right_aligned(lines)
+}
+
+fn Report.pitch_cell(self, fit: Fit, column: Column) -> Text {
+  match column {
+    :pitch => @length(fit.pitch)
+    :gauge => @gauge(fit.gauge())
+    :missing => "{numbering.count_missing(fit.holes)}"
+    :strays => "{fit.aside.size}"
+    :rms_residual => @length(fit.rms_residual())
+    :chi_square => chi_square_text(fit)
+  }
 }
 
 // Has a line for each position, and a pair of columns for each fit.
