@@ -1,4 +1,4 @@
-// The whole estimate, from positions on the ruler to a pitch or a tie.
+// The plain estimate, from the input to a pitch or a tie.
 import ./circle { Hole }
 import ./contest { Contest }
 import ./gap { has_floor }

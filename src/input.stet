@@ -12,8 +12,10 @@ pub type Input {
   pub readonly uncertainty: Length,
   pub readonly range: PitchRange,
 }
+  claim ruler.offsets(@distances) returns _ and identical(ruler.offsets(@distances), @offsets)
 
 pub fn Input.of(positions: [Position], uncertainty: Length, range: PitchRange) -> Input {
+  claim identical(result.distances, ruler.from_lowest(positions))
   claim result.offsets.size == positions.size
   claim identical(result.uncertainty, uncertainty) and identical(result.range, range)
 
@@ -23,6 +25,12 @@ pub fn Input.of(positions: [Position], uncertainty: Length, range: PitchRange) -
 
 // Returns the input as it would be if the positions with these indexes had been deleted.
 pub fn Input.without(self, aside: [Int]) -> Input {
+  claim if aside.is_empty() {
+    identical(result, self)
+  } else {
+    identical(result.distances, ruler.from_lowest(arcs.without(@distances, aside)))
+  }
+
   claim identical(result.uncertainty, @uncertainty) and identical(result.range, @range)
 
   if aside.is_empty() { return self }

@@ -96,6 +96,8 @@ pub fn best_reading(input: Input, survey: Survey) -> Finding {
 // differ by no more than that, so either may be a hair under the other. What's far is measured from
 // the best reading, so taking `tie.best` here would change the rows of some ties.
 fn lowest_scoring(tie: Tie) -> Fit {
+  claim identical(result, tie.best) or any rival in tie.rivals { identical(result, rival) }
+
   (tie.rivals + [tie.best]).min_by(fit => (fit.squares, -fit.pitch)) else panic("a tie has pitches")
 }
 

@@ -83,10 +83,11 @@ fn judge(input: Input, best: Best, most: Allowance, surveys: [Survey]) -> Estima
   claim is_well_formed(input, result) and result is not :unusable(_)
   claim if result is :chosen(fit) { stands_alone(input, best, most, fit) }
 
-  readings = contest_with_strays(input, best, most)
-  rivals = readings.rivals(surveys).map(rival => reading.fit_at(input, rival.pitch, rival.strays))
+  stray_contest = contest_with_strays(input, best, most)
+  rivals =
+    stray_contest.rivals(surveys).map(rival => reading.fit_at(input, rival.pitch, rival.strays))
   if not rivals.is_empty() {
-    return :tied(Tie { best: best.fit, rivals, contest: readings.contest })
+    return :tied(Tie { best: best.fit, rivals, contest: stray_contest.contest })
   }
 
   // A tie of the kept positions alone should have given a rival. This keeps that, and so the rule
