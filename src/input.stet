@@ -51,6 +51,4 @@ pub proof fn input_ignores_the_zero(
   claim if Input.of(positions, uncertainty, range) returns before {
     if Input.of(shifted, uncertainty, range) returns after { identical(before, after) }
   }
-
-  ruler.from_lowest_ignores_the_zero(positions, shifted, shift)
 }
